@@ -1,0 +1,156 @@
+// The order for the sealift. An Order can only be changed here, so whatever a search does with one,
+// it stays within the limits and keeps every essential minimum.
+
+pub type Money = Decimal(2)
+pub type Kilograms = Decimal(3)
+pub type Price = Money where it >= 0, "can't be negative"
+pub type Weight = Kilograms where it >= 0, "can't be negative"
+pub type Pieces = Int where it >= 0, "can't be negative"
+pub type PackSize = Int where it >= 1, "must be at least 1"
+pub type Packs = Int where it >= 0
+
+// What some cargo costs and weighs, or the most that it may.
+pub data Load { price: Price, weight: Weight }
+
+pub fn Load.is_within(self, limits: Load) -> Bool {
+  @price <= limits.price and @weight <= limits.weight
+}
+
+// How a part is sold, and what the mine has and must have of it.
+pub data Supply {
+  pack: Load,
+  pack_size: PackSize = 1,
+  on_hand: Pieces = 0,
+  minimum: Pieces = 0,  // This is 0 unless the part is essential.
+}
+
+// The fewest packs that bring the stock up to the minimum.
+pub fn Supply.essential_packs(self) -> Packs {
+  claim @on_hand + result * @pack_size >= @minimum
+  claim result == 0 or @on_hand + (result - 1) * @pack_size < @minimum
+
+  if @on_hand >= @minimum { 0 } else { (@minimum - @on_hand - 1) / @pack_size + 1 }
+}
+
+pub data Line { supply: Supply, packs: Packs }
+
+pub fn Line.pieces(self) -> Int { @packs * @supply.pack_size }
+
+// What the mine has once the ship is unloaded.
+pub fn Line.stock(self) -> Int {
+  claim result == @supply.on_hand + @packs * @supply.pack_size
+
+  @supply.on_hand + @pieces()
+}
+
+pub fn Line.load(self) -> Load {
+  Load { price: @supply.pack.price * @packs, weight: @supply.pack.weight * @packs }
+}
+
+// The packs that could be left behind without breaking the minimum.
+pub fn Line.optional_packs(self) -> Int { @packs - @supply.essential_packs() }
+
+spec fn cents(lines: [Line]) -> Int { lines.sum(line => line.packs * line.supply.pack.price.units) }
+
+spec fn grams(lines: [Line]) -> Int {
+  lines.sum(line => line.packs * line.supply.pack.weight.units)
+}
+
+spec fn meets_minimum(line: Line) -> Bool {
+  line.supply.on_hand + line.packs * line.supply.pack_size >= line.supply.minimum
+}
+
+// There's a line for every part, in the order of the parts, even if none of it is bought.
+pub type Order {
+  pub readonly lines: List<Line>,
+  pub readonly total: Load,
+  pub readonly limits: Load,
+}
+  claim cents(@lines) <= @limits.price.units and grams(@lines) <= @limits.weight.units
+  claim @total.price.units == cents(@lines) and @total.weight.units == grams(@lines)
+  claim every line in @lines { meets_minimum(line) }
+
+// The essential minimums don't fit. `needed` is none if their total is too large to count.
+pub data Refusal { lines: List<Line>, needed: Load? }
+
+// Returns none if a total overflows.
+fn total_of(lines: [Line]) -> Load? {
+  claim match result {
+    some(total) => total.price.units == cents(lines) and total.weight.units == grams(lines)
+    none => cents(lines) > Int.max_value() or grams(lines) > Int.max_value()
+  }
+
+  var price = 0, weight = 0
+  for at, line in lines {
+    invariant price == cents(lines[..at]) and weight == grams(lines[..at])
+
+    price = try price.checked_add(try line.packs.checked_mul(line.supply.pack.price.units))
+    weight = try weight.checked_add(try line.packs.checked_mul(line.supply.pack.weight.units))
+  }
+
+  Load { price: Money.units(price), weight: Kilograms.units(weight) }
+}
+
+fn essential_lines(supplies: [Supply]) -> List<Line> {
+  supplies.map(supply => Line { supply, packs: supply.essential_packs() })
+}
+
+// Every order starts here, with just what the essential parts lack.
+pub fn Order.of_essentials(supplies: [Supply], limits: Load) -> Order {
+  spec least = essential_lines(supplies)
+  claim fails == (cents(least) > limits.price.units or grams(least) > limits.weight.units)
+  claim if succeeds { result.limits == limits and result.lines == least }
+
+  lines = essential_lines(supplies)
+  needed = total_of(lines)
+  if needed is some(total) and total.is_within(limits) { return Order { lines, total, limits } }
+  fail Refusal { lines, needed }
+}
+
+// The money and the weight that are still free.
+pub fn Order.room(self) -> Load {
+  Load { price: @limits.price - @total.price, weight: @limits.weight - @total.weight }
+}
+
+// How many more packs of a part fit, up to `wanted`.
+pub fn Order.packs_that_fit(self, part: Size, wanted: Packs) -> Packs {
+  require part < @lines.size
+  spec one = @lines[part].supply.pack
+  claim result <= wanted and has_room(self, one, result)
+  claim result == wanted or not has_room(self, one, result + 1)
+
+  pack = @lines[part].supply.pack
+  var packs = wanted
+  if pack.price > 0 { packs = min(packs, @room().price.units / pack.price.units) }
+  if pack.weight > 0 { packs = min(packs, @room().weight.units / pack.weight.units) }
+  packs
+}
+
+spec fn has_room(order: Order, pack: Load, packs: Int) -> Bool {
+  order.total.price.units + packs * pack.price.units <= order.limits.price.units
+    and order.total.weight.units + packs * pack.weight.units <= order.limits.weight.units
+}
+
+// Adds as many of the packs as fit.
+pub fn Order.add(edit self, part: Size, wanted: Packs) {
+  require part < @lines.size
+  claim @lines.size == (old @lines).size and @limits == old @limits
+  claim every at, line in @lines { line.supply == (old @lines)[at].supply }
+
+  packs = @packs_that_fit(part, wanted)
+  added = Line { supply: @lines[part].supply, packs }.load()
+  @lines[part].packs += packs
+  @total = Load { price: @total.price + added.price, weight: @total.weight + added.weight }
+}
+
+// Removes as many of the packs as the part's minimum allows.
+pub fn Order.remove(edit self, part: Size, unwanted: Packs) {
+  require part < @lines.size
+  claim @lines.size == (old @lines).size and @limits == old @limits
+  claim every at, line in @lines { line.supply == (old @lines)[at].supply }
+
+  packs = min(unwanted, @lines[part].optional_packs())
+  removed = Line { supply: @lines[part].supply, packs }.load()
+  @lines[part].packs -= packs
+  @total = Load { price: @total.price - removed.price, weight: @total.weight - removed.weight }
+}

@@ -1,0 +1,27 @@
+// What the planners have listed. Machines and parts are referred to by their position in a Mine.
+import ./order { Supply }
+
+// Where a part is installed: in a machine, or in an assembly, which is a part that has subparts.
+pub data Fitting {
+  part: Size,
+  quantity: Int = 1,
+  // For each installed piece. The failures of its own subparts come on top of this.
+  failures_per_year: F64,
+}
+
+// A kind of machine, of which the mine has `count`.
+pub data Machine { name: Text, count: Int = 1, importance: F64 = 1, parts: List<Fitting> }
+
+pub data Part {
+  name: Text,
+  supply: Supply,
+  scrapped_share: F64 = 1,  // of the failed pieces. It's 1 if the mine can't repair the part.
+  repair_days: F64 = 0,
+  subparts: List<Fitting> = [],
+}
+
+pub data Mine {
+  machines: List<Machine>,
+  parts: List<Part>,
+  bottom_up: List<Size>,  // every part, with each subpart before the assemblies that contain it
+}

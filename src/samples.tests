@@ -1,0 +1,19 @@
+// Helpers for tests that need a mine.
+import ./input
+import ./mine { Mine }
+
+pub const machines_header = "machine,count,importance\n"
+
+pub const parts_header =
+  "part,pack_size,pack_price,pack_kg,on_hand,essential_minimum,repair_days,scrap_percent\n"
+
+pub const uses_header = "parent,part,quantity,failures_per_year\n"
+
+// Takes the rows of the three files, without their headers.
+pub fn mine_of(machines: [Str], parts: [Str], uses: [Str]) -> Mine {
+  input.parse(
+    machines_header + machines.join("\n"),
+    parts_header + parts.join("\n"),
+    uses_header + uses.join("\n"),
+  )
+}

@@ -1,0 +1,109 @@
+// The shortages and the availability that a given stock leads to. A machine is available unless
+// it's waiting for a part.
+import math
+import ./demand { Demand }
+import ./mine { Machine, Mine }
+import ./pipeline { Cover, Moments }
+
+// One part's prospects, at each checkpoint.
+pub data Outlook {
+  shortages: List<Moments> = [],
+  losses: List<List<F64>> = [],  // for each of the part's machines. See Cover.loss.
+}
+
+pub type Forecast {
+  pub readonly demand: Demand,
+  pub readonly outlooks: List<Outlook>,
+  machine_weights: List<F64>,
+  machine_counts: List<F64>,
+  bottom_up: List<Size>,
+  stock: List<Int>,
+}
+
+// Each kind of machine's share in the mine's availability.
+fn machine_weights(machines: [Machine]) -> List<F64> {
+  // Only the ratios matter, and scaling first keeps the total finite.
+  greatest = machines.max_by(machine => machine.importance) else panic("a mine has a machine")
+  weights = machines.map(machine => F64(machine.count) * (machine.importance / greatest.importance))
+  total = weights.sum()
+  weights.map(weight => weight / total)
+}
+
+pub fn Forecast.new(mine: Mine, intervals: Int, take stock: List<Int>) -> Forecast {
+  var forecast = Forecast {
+    demand: Demand(mine, demand.checkpoints(intervals)),
+    outlooks: List.filled(mine.parts.size, Outlook {}),
+    machine_weights: machine_weights(mine.machines),
+    machine_counts: mine.machines.map(machine => F64(machine.count)),
+    bottom_up: mine.bottom_up,
+    stock: [],
+  }
+
+  forecast.restock(stock)
+  forecast
+}
+
+pub fn Forecast.restock(edit self, take stock: List<Int>) {
+  require stock.size == @outlooks.size
+
+  @stock = stock
+  for at in 0..@bottom_up.size {
+    part = @bottom_up[at]
+    @outlooks[part] = @outlook_of(part)
+  }
+}
+
+// The pieces that are scrapped, in repair, or waiting for a subpart.
+pub fn Forecast.pipeline(self, part: Size, checkpoint: Size) -> Moments {
+  need = @demand.parts[part]
+  var count = Moments.poisson(need.scrapped[checkpoint] + need.in_repair[checkpoint])
+  for wait in need.waits {
+    shortage = @outlooks[wait.subpart].shortages[checkpoint]
+    count = count.plus(shortage.thinned(wait.shares[checkpoint]))
+  }
+
+  count
+}
+
+// The outlooks of the part's subparts have to be up to date.
+fn Forecast.outlook_of(self, part: Size) -> Outlook {
+  covers = List.filled_by(@demand.checkpoints.size, at => Cover(@pipeline(part, at), @stock[part]))
+  Outlook {
+    shortages: covers.map(cover => cover.shortage()),
+    losses: @demand.parts[part].machines.map(user => {
+      count = @machine_counts[user.machine]
+      List.filled_by(covers.size, at => covers[at].loss(user.shares[at] / count))
+    }),
+  }
+}
+
+// The total loss of each kind of machine, at each checkpoint.
+pub fn Forecast.machine_losses(self) -> List<List<F64>> {
+  var totals = List.filled(@machine_counts.size, List.filled(@demand.checkpoints.size, 0.0))
+  for part, need in @demand.parts {
+    for index, user in need.machines {
+      for at, loss in @outlooks[part].losses[index] { totals[user.machine][at] += loss }
+    }
+  }
+
+  totals
+}
+
+// The average over the year of something that has a value at each checkpoint.
+fn Forecast.yearly_average(self, value_at: fn(Size) -> F64) -> F64 {
+  var total = 0.0
+  for at, checkpoint in @demand.checkpoints { total += checkpoint.weight * value_at(at) }
+  total
+}
+
+// The share of the year that each kind of machine is available.
+pub fn Forecast.machine_availabilities(self) -> List<F64> {
+  @machine_losses().map(losses => @yearly_average(at => (-losses[at]).exp()))
+}
+
+pub fn Forecast.availability(self) -> F64 { math.dot(@machine_weights, @machine_availabilities()) }
+
+// How many pieces of a part are wanted and missing, on an average day.
+pub fn Forecast.average_shortage(self, part: Size) -> F64 {
+  @yearly_average(at => @outlooks[part].shortages[at].mean)
+}

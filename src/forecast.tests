@@ -1,0 +1,54 @@
+import ./samples { mine_of }
+import ./simulated_year { simulated_availabilities }
+
+fn is_close(a: F64, b: F64) -> Bool { (a - b).abs() < 0.0002 }
+
+test "with no spares, a machine runs until its first failure" {
+  mine = mine_of(["Truck,{each(1, 7)},"], ["Belt,1,1,1,,,,"], ["Truck,Belt,2,1.5"])
+  expect is_close(Forecast(mine, 96, [0]).availability(), (1 - (-3.0).exp()) / 3)
+}
+
+test "a shortage of what can't be repaired grows all year" {
+  mine = mine_of(["Truck,4,"], ["Belt,1,1,1,,,,"], ["Truck,Belt,1,3"])
+  expect is_close(Forecast(mine, 96, [0]).average_shortage(0), 6)
+}
+
+test "a repair that takes no time only holds a machine up when its subpart is missing" {
+  mine = mine_of(
+    ["Truck,1,"],
+    ["Pump,1,1,1,,,0,", "Seal,1,1,1,,,,"],
+    ["Truck,Pump,1,5", "Pump,Seal,1,3"],
+  )
+
+  expect is_close(Forecast(mine, 96, [0, 100]).availability(), 1)
+  expect is_close(Forecast(mine, 96, [0, 0]).availability(), (1 - (-3.0).exp()) / 3)
+}
+
+test "machines count by their number and their importance" {
+  mine = mine_of(["Truck,3,", "Mill,1,9"], ["Belt,1,1,1,,,,"], ["Mill,Belt,1,1"])
+  expect is_close(Forecast(mine, 96, [0]).availability(), 0.25 + 0.75 * (1 - (-1.0).exp()))
+}
+
+// Three levels, with a bearing that's used at two of them and by both machines.
+fn nested_mine() -> Mine {
+  mine_of(
+    ["Truck,4,", "Mill,1,"],
+    ["Engine,1,1,1,,,20,10", "Pump,1,1,1,,,9.5,20", "Seal,1,1,1,,,,", "Bearing,1,1,1,,,30,50"],
+    [
+      "Truck,Engine,1,0.4",
+      "Engine,Pump,2,0.2",
+      "Pump,Seal,1,0.5",
+      "Engine,Bearing,2,0.25",
+      "Mill,Pump,1,1",
+      "Mill,Bearing,4,0.5",
+    ],
+  )
+}
+
+test "the forecast agrees with a simulation of the mine" {
+  stock: List<Int> =
+    each([0, 0, 0, 0], [2, 2, 0, 9], [2, 2, 3, 2], [2, 2, 6, 4], [3, 4, 8, 5], [1, 1, 20, 20])
+  forecast = Forecast(nested_mine(), 96, stock).machine_availabilities()
+  simulated = simulated_availabilities(nested_mine(), stock, 4000)
+  for kind in 0..2 { expect (forecast[kind] - simulated[kind]).abs() < 0.02 }
+}

@@ -1,0 +1,112 @@
+// Plays out a year failure by failure, to check the forecast. It shares none of its formulas.
+import random { Rng }
+import ./mine { Fitting, Mine }
+
+// A failed piece, which needs one from the shelf.
+data Call {
+  day: F64,
+  unit: Size,  // which machine it came from, counting every one at the mine
+  causes: List<Size>,  // the subpart at fault, and those that it's inside, from the smallest
+  repair_of: (Size, Size)? = none,  // the assembly and call whose repair is waiting for it
+  back_on: F64? = none,  // when the failed piece is usable again
+}
+
+// Fails every piece in a fitting and below it. `outer` is the parts that it's inside.
+fn add_failures(
+  mine: Mine,
+  fitting: Fitting,
+  pieces: Int,
+  outer: [Size],
+  unit: Size,
+  edit calls: List<List<Call>>,
+  edit rng: Rng,
+) {
+  path: List<Size> = [fitting.part] + outer
+  daily_rate = F64(pieces * fitting.quantity) * fitting.failures_per_year / 365
+  var day = 0.0
+  while daily_rate > 0 {
+    day -= (1 - rng.float()).ln() / daily_rate
+    if day >= 365 { break }
+    calls[path[path.size - 1]].push(Call { day, unit, causes: path[..path.size - 1] })
+  }
+
+  for inner in mine.parts[fitting.part].subparts {
+    add_failures(mine, inner, pieces * fitting.quantity, path, unit, edit calls, edit rng)
+  }
+}
+
+// Scraps or repairs each failed piece, which calls for subparts.
+fn start_repairs(mine: Mine, edit calls: List<List<Call>>, edit rng: Rng) {
+  for part in reverse mine.bottom_up {
+    calls[part].sort_by(call => call.day)
+    for at in 0..calls[part].size {
+      if rng.chance(mine.parts[part].scrapped_share) { continue }
+      call = copy calls[part][at]
+      day = call.day + mine.parts[part].repair_days
+      if call.causes.last() is some(subpart) {
+        causes = copy call.causes[..call.causes.size - 1]
+        calls[subpart].push(Call { day, unit: call.unit, causes, repair_of: (part, at) })
+      } else {
+        calls[part][at].back_on = day
+      }
+    }
+  }
+}
+
+// Serves the calls in turn, and returns the spans for which each machine waits.
+fn serve(
+  mine: Mine,
+  stock: [Int],
+  units: Size,
+  take calls: List<List<Call>>,
+) -> List<List<(F64, F64)>> {
+  var waits = List.filled(units, List<(F64, F64)>())
+  for part in mine.bottom_up {
+    own = copy calls[part]
+    shelved =
+      List.filled(stock[part], 0.0) + own.filter_map(call => call.back_on).sorted_by(day => day)
+    for at, call in own {
+      served = max(call.day, shelved.get(at) else F64.infinity())
+      if call.repair_of is some((assembly, index)) {
+        calls[assembly][index].back_on = served
+      } else {
+        waits[call.unit].push((call.day, min(served, 365)))
+      }
+    }
+  }
+
+  waits
+}
+
+fn days_covered(spans: [(F64, F64)]) -> F64 {
+  var total = 0.0, reached = 0.0
+  for (from, to) in spans.sorted_by(span => span.0) {
+    total += max(0, to - max(from, reached))
+    reached = max(reached, to)
+  }
+
+  total
+}
+
+// The availability of each kind of machine, averaged over many years.
+pub fn simulated_availabilities(mine: Mine, stock: [Int], years: Int) -> List<F64> {
+  var rng = random.new(1), available = List.filled(mine.machines.size, 1.0)
+  var kinds = List<Size>()
+  for kind, machine in mine.machines { kinds.grow_by(machine.count, kind) }
+  for _ in 0..years {
+    var calls = List.filled(mine.parts.size, List<Call>())
+    for unit, kind in kinds {
+      for fitting in mine.machines[kind].parts {
+        add_failures(mine, fitting, 1, [], unit, edit calls, edit rng)
+      }
+    }
+
+    start_repairs(mine, edit calls, edit rng)
+    for unit, spans in serve(mine, stock, kinds.size, calls) {
+      count = mine.machines[kinds[unit]].count
+      available[kinds[unit]] -= days_covered(spans) / F64(365 * years * count)
+    }
+  }
+
+  available
+}

@@ -62,7 +62,6 @@ pub data PartDemand {
   scrapped: List<F64> = [],   // at each checkpoint
   in_repair: List<F64> = [],  // at each checkpoint
   machines: List<User> = [],
-  assemblies: List<Size> = [],  // that the part is fitted in
   waits: List<Wait> = [],
 }
 
@@ -143,10 +142,7 @@ pub fn Demand.new(mine: Mine, take checkpoints: List<Checkpoint>) -> Demand {
       shares = source.shares(calls, checkpoints)
       match source.parent {
         :machine(machine) => parts[index].machines.push(User { machine, shares })
-        :assembly(assembly) => {
-          parts[index].assemblies.push(assembly)
-          parts[assembly].waits.push(Wait { subpart: index, shares })
-        }
+        :assembly(assembly) => parts[assembly].waits.push(Wait { subpart: index, shares })
       }
     }
 

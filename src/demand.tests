@@ -45,7 +45,6 @@ test "a common part is shared by how often each user calls for it" {
   parts = on_day(mine, day)
   expect is_close(parts[0].machines[0].shares[0], share)
   expect is_close(parts[1].waits[0].shares[0], 1 - share)
-  expect parts[0].assemblies == [1]
 }
 
 test "more failures than can be calculated are refused" {

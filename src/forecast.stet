@@ -17,6 +17,7 @@ pub type Forecast {
   machine_weights: List<F64>,
   machine_counts: List<F64>,
   bottom_up: List<Size>,
+  affected: Frozen<List<List<Size>>>,
   stock: List<Int>,
 }
 
@@ -29,6 +30,21 @@ fn machine_weights(machines: [Machine]) -> List<F64> {
   weights.map(weight => weight / total)
 }
 
+// For each part, the parts whose outlook depends on its stock: itself, and then the assemblies
+// above it, from the bottom up.
+fn affected_parts(mine: Mine) -> List<List<Size>> {
+  var above = List.filled(mine.parts.size, Set<Size>())
+  for assembly in reverse mine.bottom_up {
+    above[assembly].add(assembly)
+    chain = copy above[assembly]
+    for fitting in mine.parts[assembly].subparts { above[fitting.part].add_all(chain) }
+  }
+
+  var rank = List.filled(mine.parts.size, 0)
+  for at, part in mine.bottom_up { rank[part] = at }
+  above.map(parts => parts.keys().sorted_by(part => rank[part]))
+}
+
 pub fn Forecast.new(mine: Mine, intervals: Int, take stock: List<Int>) -> Forecast {
   var forecast = Forecast {
     demand: Demand(mine, demand.checkpoints(intervals)),
@@ -36,6 +52,7 @@ pub fn Forecast.new(mine: Mine, intervals: Int, take stock: List<Int>) -> Foreca
     machine_weights: machine_weights(mine.machines),
     machine_counts: mine.machines.map(machine => F64(machine.count)),
     bottom_up: mine.bottom_up,
+    affected: Frozen.of(affected_parts(mine)),
     stock: [],
   }
 
@@ -106,4 +123,55 @@ pub fn Forecast.availability(self) -> F64 { math.dot(@machine_weights, @machine_
 // How many pieces of a part are wanted and missing, on an average day.
 pub fn Forecast.average_shortage(self, part: Size) -> F64 {
   @yearly_average(at => @outlooks[part].shortages[at].mean)
+}
+
+// Trying out changes, for the search.
+
+// For each kind of machine at each checkpoint, the availability that a unit less of loss would add.
+pub data Stakes { by_machine: List<List<F64>> }
+
+fn Forecast.stakes_by(self, chance_running: fn(Size, Size) -> F64) -> Stakes {
+  by_machine = List.filled_by(@machine_weights.size, machine => {
+    List.filled_by(@demand.checkpoints.size, at => {
+      @machine_weights[machine] * @demand.checkpoints[at].weight * chance_running(machine, at)
+    })
+  })
+
+  Stakes { by_machine }
+}
+
+// The stakes if every machine were otherwise running.
+pub fn Forecast.full_stakes(self) -> Stakes { @stakes_by((_, _) => 1) }
+
+// Changes one part's stock, and returns the outlooks that this replaced.
+pub fn Forecast.set_stock(edit self, part: Size, stock: Int) -> ignorable List<Outlook> {
+  @stock[part] = stock
+  var replaced = List<Outlook>()
+  affected = copy @affected
+  for changed in affected[part] {
+    outlook = @outlook_of(changed)
+    replaced.push(replace(edit @outlooks[changed], outlook))
+  }
+
+  replaced
+}
+
+// The availability that this stock of a part would add, at these stakes. It leaves the forecast as
+// it was.
+pub fn Forecast.gain_from(edit self, part: Size, stock: Int, stakes: Stakes) -> F64 {
+  stock_before = @stock[part]
+  var before = @set_stock(part, stock), gain = 0.0
+  affected = copy @affected
+  for position, changed in affected[part] {
+    for index, user in @demand.parts[changed].machines {
+      for at, stake in stakes.by_machine[user.machine] {
+        gain += stake * (before[position].losses[index][at] - @outlooks[changed].losses[index][at])
+      }
+    }
+
+    swap(edit @outlooks[changed], edit before[position])
+  }
+
+  @stock[part] = stock_before
+  gain
 }

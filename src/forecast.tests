@@ -52,3 +52,22 @@ test "the forecast agrees with a simulation of the mine" {
   simulated = simulated_availabilities(nested_mine(), stock, 4000)
   for kind in 0..2 { expect (forecast[kind] - simulated[kind]).abs() < 0.02 }
 }
+
+type Small = Int where 0 <= it <= 3
+
+test "changing one part's stock gives the same forecast as starting afresh" (
+  changes: List<(Small, Small)>,
+) {
+  var stock: List<Int> = [0, 0, 0, 0]
+  var forecast = Forecast(nested_mine(), 4, stock)
+  for (part, pieces) in changes {
+    before = copy forecast.outlooks
+    _ = forecast.gain_from(part, pieces, forecast.full_stakes())
+    expect forecast.outlooks == before
+
+    forecast.set_stock(part, pieces)
+    stock[part] = pieces
+  }
+
+  expect forecast.outlooks == Forecast(nested_mine(), 4, stock).outlooks
+}

@@ -107,6 +107,8 @@ pub fn Order.of_essentials(supplies: [Supply], limits: Load) -> Order {
   fail Refusal { lines, needed }
 }
 
+pub fn Order.stock(self) -> List<Int> { @lines.map(line => line.stock()) }
+
 // The money and the weight that are still free.
 pub fn Order.room(self) -> Load {
   Load { price: @limits.price - @total.price, weight: @limits.weight - @total.weight }

@@ -1,0 +1,86 @@
+// An order and its forecast, changed together, a few packs at a time.
+import ./forecast { Forecast, Stakes }
+import ./order { Load, Order, Packs }
+
+// Packs that add less than a second of running time a year aren't worth shipping.
+const least_gain = 1.0 / (365 * 24 * 3600)
+
+// The part of the way to a part's expected need that's covered in one step.
+const stride_fraction = 1.0 / 16
+
+pub type Basket { pub readonly order: Order, pub readonly forecast: Forecast }
+
+pub fn Basket.new(take order: Order, take forecast: Forecast) -> Basket {
+  forecast.restock(order.stock())
+  Basket { order, forecast }
+}
+
+// Puts money and weight on one scale.
+pub data Tariff { per_price: F64, per_kilogram: F64 }
+
+// `money_share` is from 0, where only weight counts, to 1, where only money does.
+pub fn Tariff.new(room: Load, money_share: F64) -> Tariff {
+  Tariff {
+    per_price: money_share / F64(max(room.price, 0.01)),
+    per_kilogram: (1 - money_share) / F64(max(room.weight, 0.001)),
+  }
+}
+
+pub fn Tariff.cost(self, load: Load) -> F64 {
+  @per_price * F64(load.price) + @per_kilogram * F64(load.weight)
+}
+
+// Some packs of a part, and the availability that they're worth for each unit of their cost.
+data Offer { part: Size, packs: Packs, value: F64 }
+
+fn is_better(a: Offer, b: Offer) -> Bool { (a.value, b.part) > (b.value, a.part) }
+
+// How many packs to move at once. It's one for most parts, and more for those that are used by the
+// hundred, until their stock is close to what they need.
+fn Basket.stride(self, part: Size) -> Packs {
+  line = @order.lines[part]
+  need = @forecast.pipeline(part, @forecast.demand.checkpoints.size - 1)
+  pieces = max((need.mean - F64(line.stock())).abs(), need.variance.sqrt()) * stride_fraction
+  packs = (pieces / F64(line.supply.pack_size)).floor().to_int() else panic("the need is finite")
+  max(packs, 1)
+}
+
+// `packs` is negative to take some away.
+fn Basket.gain_from(edit self, part: Size, packs: Int, stakes: Stakes) -> F64 {
+  line = @order.lines[part]
+  @forecast.gain_from(part, line.stock() + packs * line.supply.pack_size, stakes)
+}
+
+fn Basket.offer_to_add(edit self, part: Size, stakes: Stakes, tariff: Tariff) -> Offer? {
+  packs = @order.packs_that_fit(part, @stride(part))
+  if packs == 0 { return none }
+  gain = @gain_from(part, packs, stakes)
+  if gain < least_gain { return none }
+  Offer { part, packs, value: gain / F64(packs) / tariff.cost(@order.lines[part].supply.pack) }
+}
+
+pub fn Basket.add(edit self, part: Size, packs: Packs) {
+  @order.add(part, packs)
+  @forecast.set_stock(part, @order.lines[part].stock())
+}
+
+// Adds packs, best value first, until none both fits and helps.
+pub fn Basket.fill(edit self, stakes: Stakes, tariff: Tariff) {
+  // A purchase can make a part worth buying that wasn't before, so look again after each round.
+  loop {
+    var offers = Heap<Offer>()
+    for part in 0..@order.lines.size {
+      if @offer_to_add(part, stakes, tariff) is some(offer) { offers.push(offer, is_better) }
+    }
+
+    if offers.is_empty() { return }
+
+    // Other purchases mostly make an offer worse, so only the best one needs to be valued again.
+    while offers.pop(is_better) is some(earlier) {
+      offer = @offer_to_add(earlier.part, stakes, tariff) else continue
+      is_best = not (offers.peek() is some(next) and is_better(next, offer))
+      if is_best { @add(offer.part, offer.packs) }
+      offers.push(offer, is_better)
+    }
+  }
+}

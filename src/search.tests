@@ -1,0 +1,48 @@
+import ./order { Price, Weight }
+import ./samples { mine_of }
+
+fn packs_for(mine: Mine, price: Price, weight: Weight) -> List<Int> {
+  choose_order(mine, Load { price, weight }).lines.map(line => Int(line.packs))
+}
+
+test "the money goes to the part that fails more" {
+  mine = mine_of(
+    ["Truck,2,"],
+    ["Lamp,1,100,1,,,,", "Belt,1,100,1,,,,"],
+    ["Truck,Lamp,1,0.01", "Truck,Belt,1,1"],
+  )
+
+  expect packs_for(mine, 299.99, 1000) == [0, 2]
+  expect packs_for(mine, 0, 1000) == [0, 0]
+  expect packs_for(mine, 1000, 0) == [0, 0]
+}
+
+test "an essential part comes first, even if it never fails" {
+  mine = mine_of(["Truck,2,"], ["Mask,5,100,1,2,8,,", "Belt,1,100,1,,,,"], ["Truck,Belt,1,1"])
+  expect packs_for(mine, 300, 1000) == [2, 1]
+  expect packs_for(mine, 199.99, 1000) fails order.Refusal { .. }
+}
+
+test "each piece at the mine is one less to buy" {
+  bought = [0, 3, 50].map(on_hand => {
+    mine = mine_of(["Truck,2,"], ["Belt,1,1,1,{on_hand},,,"], ["Truck,Belt,1,1"])
+    packs_for(mine, 1000, 1000)[0]
+  })
+
+  expect bought[0] > 3 and bought[1] == bought[0] - 3 and bought[2] == 0
+}
+
+test "cheap seals are bought for repairs that would wait on them, in place of a dear pump" {
+  mine = mine_of(
+    ["Truck,4,"],
+    ["Pump,1,1000,1,1,,2,", "Seal,1,50,1,,,,"],
+    ["Truck,Pump,1,0", "Pump,Seal,1,3"],
+  )
+
+  expect packs_for(mine, 1000, 1000) == [0, 20]
+}
+
+test "a part that's used by the million, or costs nothing, is bought until it's enough" {
+  mine = mine_of(["Mill,1,"], ["Ball,1,{each(0, 1)},0,,,,"], ["Mill,Ball,1,1e6"])
+  expect 1_003_000 < packs_for(mine, 2_000_000, 0)[0] < 1_006_000
+}

@@ -1,0 +1,105 @@
+// The text that the planners read.
+import unicode { Align }
+import ./forecast { Forecast }
+import ./mine { Mine }
+import ./order { Kilograms, Line, Load, Money, Order, Refusal }
+
+// The report's forecasts look at the mine every few days.
+const intervals = 96
+
+fn money(amount: Money) -> Text { amount.text().with_commas() }
+fn kilograms(weight: Kilograms) -> Text { weight.text().without_trailing_zeros().with_commas() }
+fn weight_cell(weight: Kilograms) -> Text { weight.text().with_commas() }
+fn percent(share: F64) -> Text { "{(share * 100).to_fixed(2)}%" }
+
+// The first `text_columns` are aligned left, and the rest, which are numbers, right.
+fn table_of(headings: [Str], rows: [List<Text>], text_columns: Int = 1) -> Text {
+  alignments =
+    List.filled_by(headings.size, at => if at < text_columns { Align.left } else { Align.right })
+  var lines: List<List<Text>> = [headings.map(heading => Text(heading))]
+  lines.extend(rows)
+  unicode.format_table(lines, alignments)
+}
+
+fn summary(order: Order, without: Forecast, planned: Forecast) -> Text {
+  """
+    Availability  {percent(planned.availability())}, against {percent(without.availability())} with no order
+    Cost          {money(order.total.price)} of {money(order.limits.price)}
+    Weight        {kilograms(order.total.weight)} of {kilograms(order.limits.weight)} kg
+
+    """
+}
+
+fn order_table(mine: Mine, order: Order, planned: Forecast) -> Text {
+  var rows = List<List<Text>>()
+  for part, line in order.lines {
+    if line.packs == 0 { continue }
+    rows.push([
+      mine.parts[part].name,
+      line.packs.with_commas(),
+      line.pieces().with_commas(),
+      line.supply.on_hand.with_commas(),
+      if line.supply.minimum > 0 { line.supply.minimum.with_commas() } else { "" },
+      planned.demand.parts[part].failures.to_fixed(1).with_commas(),
+      money(line.load().price),
+      weight_cell(line.load().weight),
+    ])
+  }
+
+  if rows.is_empty() { return "Nothing is ordered.\n" }
+  table_of(["Part", "Packs", "Pieces", "On hand", "Minimum", "Failures", "Cost", "kg"], rows)
+}
+
+fn machine_table(mine: Mine, without: Forecast, planned: Forecast) -> Text {
+  before = without.machine_availabilities()
+  after = planned.machine_availabilities()
+  var rows = List<List<Text>>()
+  for at, machine in mine.machines {
+    rows.push([machine.name, machine.count.with_commas(), percent(before[at]), percent(after[at])])
+  }
+
+  table_of(["Machine", "Count", "No order", "This order"], rows)
+}
+
+pub fn of_order(mine: Mine, order: Order) -> Text {
+  without = Forecast(mine, intervals, mine.parts.map(part => Int(part.supply.on_hand)))
+  planned = Forecast(mine, intervals, order.stock())
+  sections: List<Text> = [
+    summary(order, without, planned),
+    "ORDER\n{order_table(mine, order, planned)}",
+    "AVAILABILITY BY MACHINE\n{machine_table(mine, without, planned)}",
+  ]
+
+  sections.join("\n")
+}
+
+// Says by how much the essential minimums go over, and what they consist of.
+pub fn of_refusal(mine: Mine, limits: Load, refusal: Refusal) -> Text {
+  needed = refusal.needed else return "the essential minimums cost or weigh too much to count"
+  var reasons = List<Text>()
+  if needed.price > limits.price {
+    reasons.push(
+      "cost {money(needed.price)}, which is {money(needed.price - limits.price)} over the budget"
+    )
+  }
+
+  if needed.weight > limits.weight {
+    excess = kilograms(needed.weight - limits.weight)
+    reasons.push("weigh {kilograms(needed.weight)} kg, which is {excess} kg over the allowance")
+  }
+
+  var rows = List<List<Text>>()
+  for part, line in refusal.lines {
+    if line.packs == 0 { continue }
+    load = line.load()
+    rows.push([
+      mine.parts[part].name,
+      line.packs.with_commas(),
+      money(load.price),
+      weight_cell(load.weight),
+    ])
+  }
+
+  listing = table_of(["Part", "Packs", "Cost", "kg"], rows)
+  "the essential minimums {reasons.join(", and ")}\n{listing.trim_end()}"
+}

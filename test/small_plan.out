@@ -1,0 +1,13 @@
+Availability  99.39%, against 58.63% with no order
+Cost          1,500.00 of 1,500.00
+Weight        47 of 100 kg
+
+ORDER
+Part  Packs  Pieces  On hand  Minimum  Failures      Cost      kg
+Pump      1       1        0                6.0  1,000.00  40.000
+Seal      2      10        1                3.9    100.00   1.000
+Mask      2       8        1        6       0.0    400.00   6.000
+
+AVAILABILITY BY MACHINE
+Machine  Count  No order  This order
+Truck        2    58.63%      99.39%

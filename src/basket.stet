@@ -1,5 +1,6 @@
 // An order and its forecast, changed together, a few packs at a time.
 import ./forecast { Forecast, Stakes }
+import ./mine { Mine }
 import ./order { Load, Order, Packs }
 
 // Packs that add less than a second of running time a year aren't worth shipping.
@@ -10,9 +11,9 @@ const stride_fraction = 1.0 / 16
 
 pub type Basket { pub readonly order: Order, pub readonly forecast: Forecast }
 
-pub fn Basket.new(take order: Order, take forecast: Forecast) -> Basket {
-  forecast.restock(order.stock())
-  Basket { order, forecast }
+// `intervals` is how finely the forecast divides the year.
+pub fn Basket.new(mine: Mine, take order: Order, intervals: Int) -> Basket {
+  Basket { forecast: Forecast(mine, intervals, order.stock()), order }
 }
 
 // Puts money and weight on one scale.

@@ -143,6 +143,12 @@ fn Forecast.stakes_by(self, chance_running: fn(Size, Size) -> F64) -> Stakes {
 // The stakes if every machine were otherwise running.
 pub fn Forecast.full_stakes(self) -> Stakes { @stakes_by((_, _) => 1) }
 
+// The stakes as things stand. A spare is worth little to a machine that's down for other reasons.
+pub fn Forecast.present_stakes(self) -> Stakes {
+  losses = @machine_losses()
+  @stakes_by((machine, at) => (-losses[machine][at]).exp())
+}
+
 // Changes one part's stock, and returns the outlooks that this replaced.
 pub fn Forecast.set_stock(edit self, part: Size, stock: Int) -> ignorable List<Outlook> {
   @stock[part] = stock

@@ -46,3 +46,25 @@ test "a part that's used by the million, or costs nothing, is bought until it's 
   mine = mine_of(["Mill,1,"], ["Ball,1,{each(0, 1)},0,,,,"], ["Mill,Ball,1,1e6"])
   expect 1_003_000 < packs_for(mine, 2_000_000, 0)[0] < 1_006_000
 }
+
+test "cheap parts win when money is short, and light ones when weight is" {
+  mine = mine_of(
+    ["Truck,50,"],
+    ["Heavy,1,1,10,,,,", "Dear,1,10,1,,,,"],
+    ["Truck,Heavy,1,2", "Truck,Dear,1,2"],
+  )
+
+  expect packs_for(mine, 30, 300) == [30, 0]
+  expect packs_for(mine, 300, 30) == [0, 30]
+}
+
+test "a machine that can't be kept running doesn't use up the budget" {
+  // The crusher stops within days for want of a liner, however many filters it has.
+  mine = mine_of(
+    ["Crusher,1,", "Truck,1,"],
+    ["Liner,1,5000,1,,,,", "Filter,1,10,1,,,,", "Belt,1,10,1,,,,"],
+    ["Crusher,Liner,1,500", "Crusher,Filter,1,100", "Truck,Belt,1,3"],
+  )
+
+  expect packs_for(mine, 60, 1000) == [0, 0, 6]
+}

@@ -4,7 +4,7 @@ import ./mine { Mine }
 import ./order { Load, Order, Packs }
 
 // Packs that add less than a second of running time a year aren't worth shipping.
-const least_gain = 1.0 / (365 * 24 * 3600)
+pub const least_gain = 1.0 / (365 * 24 * 3600)
 
 // The part of the way to a part's expected need that's covered in one step.
 const stride_fraction = 1.0 / 16
@@ -36,6 +36,10 @@ data Offer { part: Size, packs: Packs, value: F64 }
 
 fn is_better(a: Offer, b: Offer) -> Bool { (a.value, b.part) > (b.value, a.part) }
 
+fn leads(offer: Offer, others: Heap<Offer>) -> Bool {
+  not (others.peek() is some(next) and is_better(next, offer))
+}
+
 // How many packs to move at once. It's one for most parts, and more for those that are used by the
 // hundred, until their stock is close to what they need.
 fn Basket.stride(self, part: Size) -> Packs {
@@ -65,12 +69,18 @@ pub fn Basket.add(edit self, part: Size, packs: Packs) {
   @forecast.set_stock(part, @order.lines[part].stock())
 }
 
+pub fn Basket.remove(edit self, part: Size, packs: Packs) {
+  @order.remove(part, packs)
+  @forecast.set_stock(part, @order.lines[part].stock())
+}
+
 // Adds packs, best value first, until none both fits and helps.
-pub fn Basket.fill(edit self, stakes: Stakes, tariff: Tariff) {
+pub fn Basket.fill(edit self, stakes: Stakes, tariff: Tariff, except: Size? = none) {
   // A purchase can make a part worth buying that wasn't before, so look again after each round.
   loop {
     var offers = Heap<Offer>()
     for part in 0..@order.lines.size {
+      if part == except { continue }
       if @offer_to_add(part, stakes, tariff) is some(offer) { offers.push(offer, is_better) }
     }
 
@@ -79,9 +89,55 @@ pub fn Basket.fill(edit self, stakes: Stakes, tariff: Tariff) {
     // Other purchases mostly make an offer worse, so only the best one needs to be valued again.
     while offers.pop(is_better) is some(earlier) {
       offer = @offer_to_add(earlier.part, stakes, tariff) else continue
-      is_best = not (offers.peek() is some(next) and is_better(next, offer))
-      if is_best { @add(offer.part, offer.packs) }
+      if leads(offer, offers) { @add(offer.part, offer.packs) }
       offers.push(offer, is_better)
     }
+  }
+}
+
+pub type Resource = money | weight
+
+// In cents or grams.
+fn Resource.amount(self, load: Load) -> Int {
+  match self {
+    :money => load.price.units
+    :weight => load.weight.units
+  }
+}
+
+// The offer's value is negative, so the best one loses least for what it frees.
+fn Basket.offer_to_remove(
+  edit self,
+  part: Size,
+  stakes: Stakes,
+  resource: Resource,
+  excess: Int,
+) -> Offer? {
+  freed = resource.amount(@order.lines[part].supply.pack)
+  optional = @order.lines[part].optional_packs()
+  if freed == 0 or optional == 0 { return none }
+  packs = min(min(@stride(part), optional), excess.ceil_div(freed))
+  Offer { part, packs, value: @gain_from(part, -packs, stakes) / F64(packs * freed) }
+}
+
+// Removes packs, worst value first, until the order uses no more of the resource than `target`
+// does, or no more can go.
+pub fn Basket.shrink(edit self, resource: Resource, target: Load, except: Size? = none) {
+  var excess = resource.amount(@order.total) - resource.amount(target)
+  if excess <= 0 { return }
+  stakes = @forecast.present_stakes()
+  var offers = Heap<Offer>()
+  for part in 0..@order.lines.size {
+    if part == except { continue }
+    if @offer_to_remove(part, stakes, resource, excess) is some(offer) {
+      offers.push(offer, is_better)
+    }
+  }
+
+  while excess > 0 and offers.pop(is_better) is some(earlier) {
+    offer = @offer_to_remove(earlier.part, stakes, resource, excess) else continue
+    if leads(offer, offers) { @remove(offer.part, offer.packs) }
+    offers.push(offer, is_better)
+    excess = resource.amount(@order.total) - resource.amount(target)
   }
 }

@@ -1,5 +1,5 @@
-// Chooses the order, by filling it several times over and keeping the best.
-import ./basket { Basket, Tariff }
+// Chooses the order, by filling it several times over, and then trying exchanges on the best.
+import ./basket { Basket, Resource, Tariff, least_gain }
 import ./forecast { Stakes }
 import ./mine { Mine }
 import ./order { Load, Order }
@@ -36,8 +36,60 @@ fn best_fill(start: Basket) -> Attempt {
   best
 }
 
+// Makes room for one more pack of a part, and spends what's left over. Returns none if it can't
+// fit.
+fn with_one_more(start: Basket, part: Size, tariff: Tariff) -> Basket? {
+  pack = start.order.lines[part].supply.pack
+  limits = start.order.limits
+  if not pack.is_within(limits) { return none }
+
+  var basket = copy start
+  target = Load { price: limits.price - pack.price, weight: limits.weight - pack.weight }
+  for resource in Resource.all { basket.shrink(resource, target, except: part) }
+  if not basket.order.total.is_within(target) { return none }
+  basket.add(part, 1)
+  basket.fill(basket.forecast.present_stakes(), tariff)
+  basket
+}
+
+// Spends one pack's money and weight on other parts. Returns none if the minimum needs every pack.
+fn with_one_less(start: Basket, part: Size, tariff: Tariff) -> Basket? {
+  if start.order.lines[part].optional_packs() == 0 { return none }
+
+  var basket = copy start
+  basket.remove(part, 1)
+  basket.fill(start.forecast.present_stakes(), tariff, except: part)
+  basket
+}
+
+// Each exchange looks at every part, so a large mine gets fewer. It also needs fewer, since one
+// pack is a small share of its order.
+const exchange_effort = 100_000
+
+// Filling by value can pass over a large pack that no longer fits, or keep one that later purchases
+// made needless. This tries a pack more and a pack less of each part, the largest first.
+fn improve_by_exchanges(edit basket: Basket, tariff: Tariff) {
+  costs = basket.order.lines.map(line => tariff.cost(line.supply.pack))
+  largest_first = List.filled_by(costs.size, part => Size(part)).sorted_by(part => -costs[part])
+  var tried_in_vain = 0, turn = 0
+  while tried_in_vain < costs.size and turn * costs.size < exchange_effort {
+    part = largest_first[turn % costs.size]
+    turn += 1
+    tried_in_vain += 1
+    for exchange in [with_one_more(basket, part, tariff), with_one_less(basket, part, tariff)] {
+      if exchange is some(other)
+          and other.forecast.availability() > basket.forecast.availability() + least_gain {
+        basket = other
+        tried_in_vain = 0
+      }
+    }
+  }
+}
+
 // Fails if the essential minimums don't fit.
 pub fn choose_order(mine: Mine, limits: Load) -> Order {
   essentials = Order.of_essentials(mine.parts.map(part => part.supply), limits)
-  best_fill(Basket(mine, essentials, intervals)).basket.order
+  var best = best_fill(Basket(mine, essentials, intervals))
+  improve_by_exchanges(edit best.basket, Tariff(essentials.room(), best.money_share))
+  best.basket.order
 }

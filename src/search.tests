@@ -1,4 +1,6 @@
-import ./order { Price, Weight }
+import random { Rng }
+import ./forecast { Forecast }
+import ./order { Kilograms, Money, Price, Weight }
 import ./samples { mine_of }
 
 fn packs_for(mine: Mine, price: Price, weight: Weight) -> List<Int> {
@@ -67,4 +69,74 @@ test "a machine that can't be kept running doesn't use up the budget" {
   )
 
   expect packs_for(mine, 60, 1000) == [0, 0, 6]
+}
+
+test "a small bargain doesn't crowd out the one large spare that matters" {
+  mine = mine_of(
+    ["Mill,1,"],
+    ["Gearbox,1,1000,1,,,,", "Lamp,1,1,1,,,,"],
+    ["Mill,Gearbox,1,0.5", "Mill,Lamp,1,0.01"],
+  )
+
+  expect packs_for(mine, 1000, 1000) == [1, 0]
+}
+
+// Two kinds of machine and five parts, one of which is used at two levels.
+fn random_mine(edit rng: Rng) -> Mine {
+  var parts = List<Text>(), uses = List<Text>()
+  for name in ["A", "B", "C", "D", "E"] {
+    pack = "{rng.between(1, 2)},{rng.between(10, 60)},{rng.between(10, 60)}"
+    repair = if name <= "B" { "{rng.between(1, 60)},{rng.below(40)}" } else { "," }
+    parts.push("{name},{pack},{rng.below(2)},{if rng.chance(0.1) { 1 } else { 0 }},{repair}")
+  }
+
+  for pair in ["Truck,A", "Mill,B", "A,C", "B,D", "Truck,D", "Mill,E"] {
+    uses.push("{pair},1,{rng.float()}")
+  }
+
+  mine_of(
+    ["Truck,{rng.between(1, 4)},", "Mill,1,{rng.between(1, 4)}"],
+    parts.map(row => row[..]),
+    uses.map(row => row[..]),
+  )
+}
+
+// Tries every order of the parts from `part` on, given the stock of the earlier ones.
+fn best_possible(
+  mine: Mine,
+  edit forecast: Forecast,
+  part: Size,
+  price: Price,
+  weight: Weight,
+) -> F64 {
+  supply = (mine.parts.get(part) else return forecast.availability()).supply
+  var best = 0.0, packs = 0
+  while supply.pack.price * packs <= price and supply.pack.weight * packs <= weight {
+    stock = supply.on_hand + packs * supply.pack_size
+    if stock >= supply.minimum {
+      forecast.set_stock(part, stock)
+      price_left = price - supply.pack.price * packs
+      weight_left = weight - supply.pack.weight * packs
+      best = max(best, best_possible(mine, edit forecast, part + 1, price_left, weight_left))
+    }
+
+    packs += 1
+  }
+
+  best
+}
+
+test "on small mines, the order is the best one or close to it" {
+  set_time_limit(120s)
+  var rng = random.new(1), gaps = List<F64>()
+  for _ in 0..200 {
+    mine = random_mine(edit rng)
+    limits = Load { price: Money(rng.between(120, 250)), weight: Kilograms(rng.between(120, 250)) }
+    var forecast = Forecast(mine, intervals, choose_order(mine, limits).stock())
+    found = forecast.availability()
+    gaps.push(best_possible(mine, edit forecast, 0, limits.price, limits.weight) - found)
+  }
+
+  expect gaps.all(gap => 0 <= gap < 0.01)
+  expect gaps.count(gap => gap > 1e-6) <= 5
 }

@@ -95,6 +95,17 @@ pub fn Basket.fill(edit self, stakes: Stakes, tariff: Tariff, except: Size? = no
   }
 }
 
+// Removes the packs that make no difference at these stakes.
+pub fn Basket.remove_needless(edit self, stakes: Stakes) {
+  for part in 0..@order.lines.size {
+    loop {
+      packs = min(@stride(part), @order.lines[part].optional_packs())
+      if packs == 0 or -@gain_from(part, -packs, stakes) >= least_gain { break }
+      @remove(part, packs)
+    }
+  }
+}
+
 pub type Resource = money | weight
 
 // In cents or grams.

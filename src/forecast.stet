@@ -5,6 +5,9 @@ import ./demand { Demand }
 import ./mine { Machine, Mine }
 import ./pipeline { Cover, Moments }
 
+// With the year cut into this many intervals, none is longer than six days.
+pub const full_intervals = 96
+
 // One part's prospects, at each checkpoint.
 pub data Outlook {
   shortages: List<Moments> = [],
@@ -147,6 +150,13 @@ pub fn Forecast.full_stakes(self) -> Stakes { @stakes_by((_, _) => 1) }
 pub fn Forecast.present_stakes(self) -> Stakes {
   losses = @machine_losses()
   @stakes_by((machine, at) => (-losses[machine][at]).exp())
+}
+
+// Like the present stakes, but a machine counts if it was running at the checkpoint before. That
+// gives a worth to packs that put off a stoppage by less than the gap between two checkpoints.
+pub fn Forecast.hopeful_stakes(self) -> Stakes {
+  losses = @machine_losses()
+  @stakes_by((machine, at) => (-min(losses[machine][at], losses[machine][max(at - 1, 0)])).exp())
 }
 
 // Changes one part's stock, and returns the outlooks that this replaced.

@@ -1,11 +1,8 @@
 // The text that the planners read.
 import unicode { Align }
-import ./forecast { Forecast }
+import ./forecast { Forecast, full_intervals }
 import ./mine { Mine }
 import ./order { Kilograms, Line, Load, Money, Order, Refusal }
-
-// The report's forecasts look at the mine every few days.
-const intervals = 96
 
 fn money(amount: Money) -> Text { amount.text().with_commas() }
 fn kilograms(weight: Kilograms) -> Text { weight.text().without_trailing_zeros().with_commas() }
@@ -62,8 +59,8 @@ fn machine_table(mine: Mine, without: Forecast, planned: Forecast) -> Text {
 }
 
 pub fn of_order(mine: Mine, order: Order) -> Text {
-  without = Forecast(mine, intervals, mine.parts.map(part => Int(part.supply.on_hand)))
-  planned = Forecast(mine, intervals, order.stock())
+  without = Forecast(mine, full_intervals, mine.parts.map(part => Int(part.supply.on_hand)))
+  planned = Forecast(mine, full_intervals, order.stock())
   sections: List<Text> = [
     summary(order, without, planned),
     "ORDER\n{order_table(mine, order, planned)}",

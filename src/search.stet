@@ -4,8 +4,11 @@ import ./forecast { Stakes }
 import ./mine { Mine }
 import ./order { Load, Order }
 
-// The search makes many forecasts, so it looks at fewer days than the report does.
-const intervals = 12
+// The search can't see what happens between two checkpoints, so it wants as many as the report has.
+// But it makes many forecasts, and a large mine has to do with fewer.
+fn intervals_for(mine: Mine) -> Int {
+  (48_000 / max(mine.parts.size, 1)).clamp(12, forecast.full_intervals)
+}
 
 // How far each round moves the balance between money and weight, in both directions.
 const balance_steps = [0.5, 0.25, 0.125, 0.0625, 0.03125]
@@ -62,17 +65,18 @@ fn with_one_less(start: Basket, part: Size, tariff: Tariff) -> Basket? {
   basket
 }
 
-// Each exchange looks at every part, so a large mine gets fewer. It also needs fewer, since one
-// pack is a small share of its order.
-const exchange_effort = 100_000
+// Each exchange looks at every part at every checkpoint, and this limits the total. A large mine
+// gets fewer exchanges, and needs fewer, since one pack is a small share of its order.
+const exchange_effort = 2_000_000
 
 // Filling by value can pass over a large pack that no longer fits, or keep one that later purchases
 // made needless. This tries a pack more and a pack less of each part, the largest first.
 fn improve_by_exchanges(edit basket: Basket, tariff: Tariff) {
   costs = basket.order.lines.map(line => tariff.cost(line.supply.pack))
   largest_first = List.filled_by(costs.size, part => Size(part)).sorted_by(part => -costs[part])
+  effort_per_turn = costs.size * basket.forecast.demand.checkpoints.size
   var tried_in_vain = 0, turn = 0
-  while tried_in_vain < costs.size and turn * costs.size < exchange_effort {
+  while tried_in_vain < costs.size and turn * effort_per_turn < exchange_effort {
     part = largest_first[turn % costs.size]
     turn += 1
     tried_in_vain += 1
@@ -86,10 +90,19 @@ fn improve_by_exchanges(edit basket: Basket, tariff: Tariff) {
   }
 }
 
+// The first fill buys for every machine, even one that something else will have stopped for good.
+fn tidy(edit basket: Basket, tariff: Tariff) {
+  stakes = basket.forecast.hopeful_stakes()
+  basket.remove_needless(stakes)
+  basket.fill(stakes, tariff)
+}
+
 // Fails if the essential minimums don't fit.
 pub fn choose_order(mine: Mine, limits: Load) -> Order {
   essentials = Order.of_essentials(mine.parts.map(part => part.supply), limits)
-  var best = best_fill(Basket(mine, essentials, intervals))
-  improve_by_exchanges(edit best.basket, Tariff(essentials.room(), best.money_share))
+  var best = best_fill(Basket(mine, essentials, intervals_for(mine)))
+  tariff = Tariff(essentials.room(), best.money_share)
+  improve_by_exchanges(edit best.basket, tariff)
+  tidy(edit best.basket, tariff)
   best.basket.order
 }

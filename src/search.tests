@@ -132,11 +132,34 @@ test "on small mines, the order is the best one or close to it" {
   for _ in 0..200 {
     mine = random_mine(edit rng)
     limits = Load { price: Money(rng.between(120, 250)), weight: Kilograms(rng.between(120, 250)) }
-    var forecast = Forecast(mine, intervals, choose_order(mine, limits).stock())
+    var forecast = Forecast(mine, intervals_for(mine), choose_order(mine, limits).stock())
     found = forecast.availability()
     gaps.push(best_possible(mine, edit forecast, 0, limits.price, limits.weight) - found)
   }
 
   expect gaps.all(gap => 0 <= gap < 0.01)
   expect gaps.count(gap => gap > 1e-6) <= 5
+}
+
+test "money that's left over isn't spent on a machine that has stopped for good" {
+  mine = mine_of(
+    ["Crusher,1,"],
+    ["Liner,1,5000,1,,,,", "Filter,1,10,1,,,,"],
+    ["Crusher,Liner,1,500", "Crusher,Filter,1,100"],
+  )
+
+  // Twenty filters last for months, and the first liner fails within days.
+  expect packs_for(mine, 4000, 1000)[1] < 20
+}
+
+test "a supply that can't last the year is still stretched as far as the money goes" {
+  // Each ball keeps the mill going for five minutes, and a second lamp does far less for its price.
+  mine = mine_of(
+    ["Mill,1,"],
+    ["Ball,1,1,0,,,,", "Lamp,1,4000,0,1,,,"],
+    ["Mill,Ball,1,100000", "Mill,Lamp,1,0.1"],
+  )
+
+  budget = each(30_000, 45_000, 60_000)
+  expect packs_for(mine, Money(budget), 0) == [budget, 0]
 }

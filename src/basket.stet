@@ -64,7 +64,7 @@ fn Basket.offer_to_add(edit self, part: Size, stakes: Stakes, tariff: Tariff) ->
   Offer { part, packs, value: gain / F64(packs) / tariff.cost(@order.lines[part].supply.pack) }
 }
 
-pub fn Basket.add(edit self, part: Size, packs: Packs) {
+fn Basket.add(edit self, part: Size, packs: Packs) {
   @order.add(part, packs)
   @forecast.set_stock(part, @order.lines[part].stock())
 }
@@ -106,7 +106,7 @@ pub fn Basket.remove_needless(edit self, stakes: Stakes) {
   }
 }
 
-pub type Resource = money | weight
+type Resource = money | weight
 
 // In cents or grams.
 fn Resource.amount(self, load: Load) -> Int {
@@ -116,39 +116,59 @@ fn Resource.amount(self, load: Load) -> Int {
   }
 }
 
-// The offer's value is negative, so the best one loses least for what it frees.
-fn Basket.offer_to_remove(
-  edit self,
-  part: Size,
-  stakes: Stakes,
-  resource: Resource,
-  excess: Int,
-) -> Offer? {
-  freed = resource.amount(@order.lines[part].supply.pack)
-  optional = @order.lines[part].optional_packs()
-  if freed == 0 or optional == 0 { return none }
-  packs = min(min(@stride(part), optional), excess.ceil_div(freed))
-  Offer { part, packs, value: @gain_from(part, -packs, stakes) / F64(packs * freed) }
+// Whether removing a large pack gets credit for freeing more than is needed. That's right if the
+// rest will be spent well, which isn't known in advance.
+pub type Surplus = useful | wasted
+
+// An amount of a resource that the order has to get down to.
+data Cut { resource: Resource, target: Load, surplus: Surplus }
+
+fn Cut.excess(self, order: Order) -> Int {
+  @resource.amount(order.total) - @resource.amount(@target)
 }
 
-// Removes packs, worst value first, until the order uses no more of the resource than `target`
-// does, or no more can go.
-pub fn Basket.shrink(edit self, resource: Resource, target: Load, except: Size? = none) {
-  var excess = resource.amount(@order.total) - resource.amount(target)
-  if excess <= 0 { return }
+// The offer's value is negative, so the best one loses least for what it frees.
+fn Basket.offer_to_remove(edit self, part: Size, stakes: Stakes, cut: Cut) -> Offer? {
+  per_pack = cut.resource.amount(@order.lines[part].supply.pack)
+  optional = @order.lines[part].optional_packs()
+  if per_pack == 0 or optional == 0 { return none }
+  excess = cut.excess(@order)
+  packs = min(min(@stride(part), optional), excess.ceil_div(per_pack))
+  freed = if cut.surplus is :useful { packs * per_pack } else { min(packs * per_pack, excess) }
+  Offer { part, packs, value: @gain_from(part, -packs, stakes) / F64(freed) }
+}
+
+// Removes packs, worst value first, until the cut is made or no more can go.
+fn Basket.shrink(edit self, cut: Cut, except: Size? = none) {
+  if cut.excess(@order) <= 0 { return }
   stakes = @forecast.present_stakes()
   var offers = Heap<Offer>()
   for part in 0..@order.lines.size {
     if part == except { continue }
-    if @offer_to_remove(part, stakes, resource, excess) is some(offer) {
-      offers.push(offer, is_better)
-    }
+    if @offer_to_remove(part, stakes, cut) is some(offer) { offers.push(offer, is_better) }
   }
 
-  while excess > 0 and offers.pop(is_better) is some(earlier) {
-    offer = @offer_to_remove(earlier.part, stakes, resource, excess) else continue
+  while cut.excess(@order) > 0 and offers.pop(is_better) is some(earlier) {
+    offer = @offer_to_remove(earlier.part, stakes, cut) else continue
     if leads(offer, offers) { @remove(offer.part, offer.packs) }
     offers.push(offer, is_better)
-    excess = resource.amount(@order.total) - resource.amount(target)
   }
+}
+
+// Removes other packs to add one of this part. Returns false if it still doesn't fit.
+pub fn Basket.squeeze_in(edit self, part: Size, surplus: Surplus) -> Bool {
+  line = copy @order.lines[part]
+  pack = line.supply.pack
+  if not pack.is_within(@order.limits) { return false }
+
+  // The forecast gets the pack first, so that what it makes less useful is what goes.
+  @forecast.set_stock(part, line.stock() + line.supply.pack_size)
+  target = Load {
+    price: @order.limits.price - pack.price,
+    weight: @order.limits.weight - pack.weight,
+  }
+
+  for resource in Resource.all { @shrink(Cut { resource, target, surplus }, except: part) }
+  @add(part, 1)
+  @order.lines[part].packs > line.packs
 }

@@ -17,3 +17,11 @@ pub fn mine_of(machines: [Str], parts: [Str], uses: [Str]) -> Mine {
     uses_header + uses.join("\n"),
   )
 }
+
+const example_machines: [u8] = embed "../example/machines.csv"
+const example_parts: [u8] = embed "../example/parts.csv"
+const example_uses: [u8] = embed "../example/uses.csv"
+
+pub fn example_mine() -> Mine {
+  input.parse(example_machines.utf8_lossy(), example_parts.utf8_lossy(), example_uses.utf8_lossy())
+}

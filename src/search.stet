@@ -1,5 +1,5 @@
 // Chooses the order, by filling it several times over, and then trying exchanges on the best.
-import ./basket { Basket, Resource, Tariff, least_gain }
+import ./basket { Basket, Surplus, Tariff, least_gain }
 import ./forecast { Stakes }
 import ./mine { Mine }
 import ./order { Load, Order }
@@ -41,16 +41,9 @@ fn best_fill(start: Basket) -> Attempt {
 
 // Makes room for one more pack of a part, and spends what's left over. Returns none if it can't
 // fit.
-fn with_one_more(start: Basket, part: Size, tariff: Tariff) -> Basket? {
-  pack = start.order.lines[part].supply.pack
-  limits = start.order.limits
-  if not pack.is_within(limits) { return none }
-
+fn with_one_more(start: Basket, part: Size, tariff: Tariff, surplus: Surplus) -> Basket? {
   var basket = copy start
-  target = Load { price: limits.price - pack.price, weight: limits.weight - pack.weight }
-  for resource in Resource.all { basket.shrink(resource, target, except: part) }
-  if not basket.order.total.is_within(target) { return none }
-  basket.add(part, 1)
+  if not basket.squeeze_in(part, surplus) { return none }
   basket.fill(basket.forecast.present_stakes(), tariff)
   basket
 }
@@ -67,7 +60,7 @@ fn with_one_less(start: Basket, part: Size, tariff: Tariff) -> Basket? {
 
 // Each exchange looks at every part at every checkpoint, and this limits the total. A large mine
 // gets fewer exchanges, and needs fewer, since one pack is a small share of its order.
-const exchange_effort = 2_000_000
+const exchange_effort = 1_500_000
 
 // Filling by value can pass over a large pack that no longer fits, or keep one that later purchases
 // made needless. This tries a pack more and a pack less of each part, the largest first.
@@ -80,7 +73,13 @@ fn improve_by_exchanges(edit basket: Basket, tariff: Tariff) {
     part = largest_first[turn % costs.size]
     turn += 1
     tried_in_vain += 1
-    for exchange in [with_one_more(basket, part, tariff), with_one_less(basket, part, tariff)] {
+    exchanges = [
+      with_one_more(basket, part, tariff, :useful),
+      with_one_more(basket, part, tariff, :wasted),
+      with_one_less(basket, part, tariff),
+    ]
+
+    for exchange in exchanges {
       if exchange is some(other)
           and other.forecast.availability() > basket.forecast.availability() + least_gain {
         basket = other

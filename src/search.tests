@@ -1,7 +1,7 @@
 import random { Rng }
 import ./forecast { Forecast }
 import ./order { Kilograms, Money, Price, Weight }
-import ./samples { mine_of }
+import ./samples { example_mine, mine_of }
 
 fn packs_for(mine: Mine, price: Price, weight: Weight) -> List<Int> {
   choose_order(mine, Load { price, weight }).lines.map(line => Int(line.packs))
@@ -162,4 +162,12 @@ test "a supply that can't last the year is still stretched as far as the money g
 
   budget = each(30_000, 45_000, 60_000)
   expect packs_for(mine, Money(budget), 0) == [budget, 0]
+}
+
+test "many small packs make way for a gearbox, when the engine has to stay too" {
+  mine = example_mine()
+  packs = packs_for(mine, 390_000, 20_000)
+  for name in ["Mill gearbox", "Diesel engine"] {
+    expect mine.parts.find_where(part => part.name == name) is some(part) and packs[part] == 1
+  }
 }

@@ -1,7 +1,7 @@
 // An order and its forecast, changed together, a few packs at a time.
 import ./forecast { Forecast, Stakes }
 import ./mine { Mine }
-import ./order { Load, Order, Packs }
+import ./order { Load, Order, Packs, Price }
 
 // Packs that add less than a second of running time a year aren't worth shipping.
 pub const least_gain = 1.0 / (365 * 24 * 3600)
@@ -171,4 +171,10 @@ pub fn Basket.squeeze_in(edit self, part: Size, surplus: Surplus) -> Bool {
   for resource in Resource.all { @shrink(Cut { resource, target, surplus }, except: part) }
   @add(part, 1)
   @order.lines[part].packs > line.packs
+}
+
+// Removes packs to meet a lower budget, which has to cover the essential minimums.
+pub fn Basket.cut_budget(edit self, budget: Price, surplus: Surplus) {
+  @shrink(Cut { resource: :money, target: Load { ..@order.limits, price: budget }, surplus })
+  @order.lower_budget(budget)
 }

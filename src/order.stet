@@ -109,6 +109,12 @@ pub fn Order.of_essentials(supplies: [Supply], limits: Load) -> Order {
 
 pub fn Order.stock(self) -> List<Int> { @lines.map(line => line.stock()) }
 
+pub fn Order.lower_budget(edit self, budget: Price) {
+  require @total.price <= budget <= @limits.price
+
+  @limits.price = budget
+}
+
 // The money and the weight that are still free.
 pub fn Order.room(self) -> Load {
   Load { price: @limits.price - @total.price, weight: @limits.weight - @total.weight }

@@ -1,5 +1,6 @@
 // The text that the planners read.
 import unicode { Align }
+import ./curve
 import ./forecast { Forecast, full_intervals }
 import ./mine { Mine }
 import ./order { Kilograms, Line, Load, Money, Order, Refusal }
@@ -58,6 +59,27 @@ fn machine_table(mine: Mine, without: Forecast, planned: Forecast) -> Text {
   table_of(["Machine", "Count", "No order", "This order"], rows)
 }
 
+// The length of the bar for 100%.
+const bar_width = 40
+
+fn bar(share: F64) -> Text {
+  "#".repeat((share * F64(bar_width)).round().to_int_clamped(0, bar_width))
+}
+
+fn curve_table(points: [curve.Point]) -> Text {
+  var rows: List<List<Text>> = [["Cost", "kg", "Availability"]]
+  for point in points {
+    rows.push([
+      money(point.load.price),
+      weight_cell(point.load.weight),
+      percent(point.availability),
+      bar(point.availability),
+    ])
+  }
+
+  unicode.format_table(rows, [:right, :right, :right, :left])
+}
+
 pub fn of_order(mine: Mine, order: Order) -> Text {
   without = Forecast(mine, full_intervals, mine.parts.map(part => Int(part.supply.on_hand)))
   planned = Forecast(mine, full_intervals, order.stock())
@@ -65,6 +87,7 @@ pub fn of_order(mine: Mine, order: Order) -> Text {
     summary(order, without, planned),
     "ORDER\n{order_table(mine, order, planned)}",
     "AVAILABILITY BY MACHINE\n{machine_table(mine, without, planned)}",
+    "AVAILABILITY AGAINST SPENDING\n{curve_table(curve.up_to(mine, order))}",
   ]
 
   sections.join("\n")

@@ -6,7 +6,7 @@ import ./order { Load, Order }
 
 // The search can't see what happens between two checkpoints, so it wants as many as the report has.
 // But it makes many forecasts, and a large mine has to do with fewer.
-fn intervals_for(mine: Mine) -> Int {
+pub fn intervals_for(mine: Mine) -> Int {
   (48_000 / max(mine.parts.size, 1)).clamp(12, forecast.full_intervals)
 }
 

@@ -11,3 +11,10 @@ Mask      2       8        1        6       0.0    400.00   6.000
 AVAILABILITY BY MACHINE
 Machine  Count  No order  This order
 Truck        2    58.63%      99.39%
+
+AVAILABILITY AGAINST SPENDING
+    Cost      kg  Availability
+  400.00   6.000        58.63%  #######################
+  500.00   7.000        92.21%  #####################################
+  550.00   7.500        92.22%  #####################################
+1,500.00  47.000        99.39%  ########################################

@@ -1,0 +1,27 @@
+import ./samples { example_mine, mine_of }
+
+test "the curve rises from the essentials to the order, close to what each budget would buy" {
+  mine = example_mine()
+  limits = Load { price: 400_000, weight: 20_000 }
+  order = search.choose_order(mine, limits)
+  points = up_to(mine, order)
+  expect points.size == 11
+  expect points[0].load == Load { price: 26_200, weight: 901 } and points[10].load == order.total
+  for at in 1..points.size {
+    expect points[at].load.price > points[at - 1].load.price and points[at].load.is_within(limits)
+    expect points[at].availability > points[at - 1].availability
+  }
+
+  for point in [points[1], points[4], points[7]] {
+    searched = search.choose_order(mine, Load { ..limits, price: point.load.price })
+    expect (
+      Forecast(mine, full_intervals, searched.stock()).availability() - point.availability
+    ).abs() < 0.01
+  }
+}
+
+test "an order of nothing, or of one pack, has no repeated points" {
+  mine = mine_of(["Truck,1,"], ["Belt,1,10,1,,,,"], ["Truck,Belt,1,1"])
+  (limits, size) = each((Load { price: 0, weight: 9 }, 1), (Load { price: 10, weight: 9 }, 2))
+  expect up_to(mine, search.choose_order(mine, limits)).size == size
+}

@@ -17,7 +17,7 @@ pub data Outlook {
 pub type Forecast {
   pub readonly demand: Demand,
   pub readonly outlooks: List<Outlook>,
-  machine_weights: List<F64>,
+  pub readonly machine_weights: List<F64>,
   machine_counts: List<F64>,
   bottom_up: List<Size>,
   affected: Frozen<List<List<Size>>>,

@@ -1,5 +1,6 @@
 // The text that the planners read.
 import unicode { Align }
+import ./causes
 import ./curve
 import ./forecast { Forecast, full_intervals }
 import ./mine { Mine }
@@ -80,6 +81,34 @@ fn curve_table(points: [curve.Point]) -> Text {
   unicode.format_table(rows, [:right, :right, :right, :left])
 }
 
+const causes_shown = 10
+
+// Anything less would print as 0.00%.
+const least_loss_shown = 0.00005
+
+fn cause_table(mine: Mine, planned: Forecast) -> Text {
+  worst = causes.of(mine, planned).filter(cause => cause.lost >= least_loss_shown)
+  if worst.is_empty() { return "No part costs as much as 0.01% of availability.\n" }
+  rows = worst.first_items(causes_shown).map(cause => {
+    held_up = match cause.held_up {
+      :machine(machine) => mine.machines[machine].name
+      :repair_of(assembly) => "repairs of {mine.parts[assembly].name}"
+    }
+
+    shortage = planned.average_shortage(cause.part).to_fixed(3).with_commas()
+    row: List<Text> = [
+      mine.parts[cause.part].name,
+      cause.reason.label,
+      held_up,
+      shortage,
+      percent(cause.lost),
+    ]
+    row
+  })
+
+  table_of(["Part", "Why", "Mostly holds up", "Short", "Lost"], rows, text_columns: 3)
+}
+
 pub fn of_order(mine: Mine, order: Order) -> Text {
   without = Forecast(mine, full_intervals, mine.parts.map(part => Int(part.supply.on_hand)))
   planned = Forecast(mine, full_intervals, order.stock())
@@ -88,6 +117,7 @@ pub fn of_order(mine: Mine, order: Order) -> Text {
     "ORDER\n{order_table(mine, order, planned)}",
     "AVAILABILITY BY MACHINE\n{machine_table(mine, without, planned)}",
     "AVAILABILITY AGAINST SPENDING\n{curve_table(curve.up_to(mine, order))}",
+    "LIKELIEST CAUSES OF DOWNTIME\n{cause_table(mine, planned)}",
   ]
 
   sections.join("\n")

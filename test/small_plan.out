@@ -18,3 +18,7 @@ AVAILABILITY AGAINST SPENDING
   500.00   7.000        92.21%  #####################################
   550.00   7.500        92.22%  #####################################
 1,500.00  47.000        99.39%  ########################################
+
+LIKELIEST CAUSES OF DOWNTIME
+Part  Why        Mostly holds up  Short   Lost
+Pump  in repair  Truck            0.013  0.61%

@@ -75,3 +75,16 @@ test "a mistake in a file exits with 2" with scenarios {
       == CommandResult { exit_code: 2, stderr: "spares: uses.csv: {message}\n" }
   })
 }
+
+test "points out machines and parts that uses.csv leaves out" with scenarios {
+  with_mine(() => {
+    write_file("mine/machines.csv", machines + "Mill,1,\n")
+    write_file("mine/parts.csv", parts + "\"Fan\nbelt\",1,1,1,,,,\n")
+    (_, warnings) = run_command("mine --budget 1500 --weight 100").stdout.cut_text("TO CHECK\n")
+    expect warnings == """
+      Mill has no parts listed, so it counts as always available.
+      No failure calls for Fan\u{fffd}belt, so none is ordered.
+
+      """
+  })
+}

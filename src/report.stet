@@ -1,4 +1,5 @@
 // The text that the planners read.
+import printf
 import unicode { Align }
 import ./causes
 import ./curve
@@ -109,10 +110,28 @@ fn cause_table(mine: Mine, planned: Forecast) -> Text {
   table_of(["Part", "Why", "Mostly holds up", "Short", "Lost"], rows, text_columns: 3)
 }
 
+// These may be meant, but they're also what a row that's missing from uses.csv looks like.
+fn warnings(mine: Mine, planned: Forecast) -> List<Text> {
+  var lines = List<Text>()
+  for machine in mine.machines {
+    if machine.parts.is_empty() {
+      lines.push("{machine.name} has no parts listed, so it counts as always available.")
+    }
+  }
+
+  for at, part in mine.parts {
+    if planned.demand.parts[at].failures == 0 and part.supply.minimum == 0 {
+      lines.push("No failure calls for {part.name}, so none is ordered.")
+    }
+  }
+
+  lines.map(line => printf.replace_control_chars(line))
+}
+
 pub fn of_order(mine: Mine, order: Order) -> Text {
   without = Forecast(mine, full_intervals, mine.parts.map(part => Int(part.supply.on_hand)))
   planned = Forecast(mine, full_intervals, order.stock())
-  sections: List<Text> = [
+  var sections: List<Text> = [
     summary(order, without, planned),
     "ORDER\n{order_table(mine, order, planned)}",
     "AVAILABILITY BY MACHINE\n{machine_table(mine, without, planned)}",
@@ -120,6 +139,8 @@ pub fn of_order(mine: Mine, order: Order) -> Text {
     "LIKELIEST CAUSES OF DOWNTIME\n{cause_table(mine, planned)}",
   ]
 
+  to_check = warnings(mine, planned)
+  if not to_check.is_empty() { sections.push("TO CHECK\n{to_check.join("\n")}\n") }
   sections.join("\n")
 }
 

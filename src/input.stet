@@ -3,7 +3,7 @@ import csv
 import graph
 import unicode
 import ./mine { Fitting, Machine, Mine, Part }
-import ./order { Load, Pieces, Price, Supply, Weight }
+import ./order { Load, Price, Supply, Weight }
 
 pub table Sheet | file_name: Str {
   machines      | "machines.csv"
@@ -19,17 +19,22 @@ type Measure = F64 where it.is_finite() and it >= 0, "must be a number from 0 up
 type Importance = F64 where it.is_finite() and it > 0, "must be a number above 0"
 type Percent = F64 where 0 <= it <= 100, "must be from 0 to 100"
 
+// A stock is a sum of a few of these, and has to be exact as an Int and as a float.
+const max_pieces = 1_000_000_000_000_000
+type PieceCount = Int where 0 <= it <= max_pieces, "must be from 0 to 10^15"
+type PiecesInPack = Int where 1 <= it <= max_pieces, "must be from 1 to 10^15"
+
 // Even a column that may be left blank has to be there. Otherwise a misspelled heading would
 // silently drop the mine's stock or its essential minimums.
 data MachineRow { machine: Name, count: Count, importance: Importance? }
 
 data PartRow {
   part: Name,
-  pack_size: Count,
+  pack_size: PiecesInPack,
   pack_price: Price,
   pack_kg: Weight,
-  on_hand: Pieces?,
-  essential_minimum: Pieces?,
+  on_hand: PieceCount?,
+  essential_minimum: PieceCount?,
   repair_days: Measure?,
   scrap_percent: Percent?,
 }

@@ -52,6 +52,8 @@ test "a cell that's out of range is refused with its line and column" {
     (" ,1,1,1,,,,", "part"),
     ("Pump,0,1,1,,,,", "pack_size"),
     ("Pump,1.5,1,1,,,,", "pack_size"),
+    ("Pump,9223372036854775807,1,1,1,,,", "pack_size"),
+    ("Pump,1,1,1,9223372036854775807,,,", "on_hand"),
     ("Pump,1,-1,1,,,,", "pack_price"),
     ("Pump,1,1.005,1,,,,", "pack_price"),
     ("Pump,1,,1,,,,", "pack_price"),

@@ -99,8 +99,13 @@ fn tidy(edit basket: Basket, tariff: Tariff) {
 // Fails if the essential minimums don't fit.
 pub fn choose_order(mine: Mine, limits: Load) -> Order {
   // An Order keeps its own limits and minimums. This says that they're the ones that were given.
-  claim if succeeds { result.limits == limits and result.lines.size == mine.parts.size }
-  claim if succeeds { every at, line in result.lines { line.supply == mine.parts[at].supply } }
+  claim if succeeds {
+    result.limits == limits and result.lines.size == mine.parts.size
+  }
+
+  claim if succeeds {
+    every at, line in result.lines { line.supply == mine.parts[at].supply }
+  }
 
   essentials = Order.of_essentials(mine.parts.map(part => part.supply), limits)
   var best = best_fill(Basket(mine, essentials, intervals_for(mine)))

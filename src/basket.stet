@@ -1,7 +1,9 @@
 // An order and its forecast, changed together, a few packs at a time.
+import graph
 import ./forecast { Forecast, Stakes }
 import ./mine { Mine }
 import ./order { Load, Order, Packs, Price }
+import ./pipeline { Moments }
 
 // Packs that add less than a second of running time a year aren't worth shipping.
 pub const least_gain = 1.0 / (365 * 24 * 3600)
@@ -36,15 +38,40 @@ data Offer { part: Size, packs: Packs, value: F64 }
 
 fn is_better(a: Offer, b: Offer) -> Bool { (a.value, b.part) > (b.value, a.part) }
 
-fn leads(offer: Offer, others: Heap<Offer>) -> Bool {
-  not (others.peek() is some(next) and is_better(next, offer))
+// The latest offer for each part, best first. The heap keeps earlier ones until they come up.
+type Offers { heap: Heap<Offer> = Heap(), latest: Map<Size, Offer> = Map() }
+
+fn Offers.put(edit self, offer: Offer) {
+  @latest[offer.part] = offer
+  @heap.push(offer, is_better)
+}
+
+fn Offers.best(edit self) -> Offer? {
+  while @heap.peek() is some(offer) and @latest.get(offer.part) != offer { @heap.pop(is_better) }
+  @heap.peek()
+}
+
+// Removes the best offer, and returns its part.
+fn Offers.next_part(edit self) -> Size? {
+  offer = try @best()
+  _ = @latest.swap_remove(offer.part)
+  offer.part
+}
+
+fn Offers.would_lead(edit self, offer: Offer) -> Bool {
+  not (@best() is some(best) and is_better(best, offer))
+}
+
+// The pieces of a part that will be out of use at the end of the year.
+fn Basket.need(self, part: Size) -> Moments {
+  @forecast.outlooks[part].pipelines.last() else panic("a year has checkpoints")
 }
 
 // How many packs to move at once. It's one for most parts, and more for those that are used by the
 // hundred, until their stock is close to what they need.
 fn Basket.stride(self, part: Size) -> Packs {
   line = @order.lines[part]
-  need = @forecast.pipeline(part, @forecast.demand.checkpoints.size - 1)
+  need = @need(part)
   pieces = max((need.mean - F64(line.stock())).abs(), need.variance.sqrt()) * stride_fraction
   packs = (pieces / F64(line.supply.pack_size)).floor().to_int() else panic("the need is finite")
   max(packs, 1)
@@ -74,24 +101,39 @@ pub fn Basket.remove(edit self, part: Size, packs: Packs) {
   @forecast.set_stock(part, @order.lines[part].stock())
 }
 
+// While an assembly is short of its need, the forecast understates what its subparts are worth, and
+// can even show a loss from buying them. So their offers go stale when it's bought.
+fn Basket.parts_undervalued_by(self, assembly: Size) -> List<Size> {
+  if F64(@order.lines[assembly].stock()) >= @need(assembly).mean { return [] }
+  inside = graph.reachable(
+    [assembly],
+    part => @forecast.demand.parts[part].waits.map(wait => wait.subpart),
+  )
+  inside.keys().filter(part => part != assembly)
+}
+
 // Adds packs, best value first, until none both fits and helps.
 pub fn Basket.fill(edit self, stakes: Stakes, tariff: Tariff, except: Size? = none) {
-  // A purchase can make a part worth buying that wasn't before, so look again after each round.
+  var offers = Offers {}, stale = List<Size>()
   loop {
-    var offers = Heap<Offer>()
-    for part in 0..@order.lines.size {
-      if part == except { continue }
-      if @offer_to_add(part, stakes, tariff) is some(offer) { offers.push(offer, is_better) }
+    // A purchase can make any part worth buying that wasn't before, so the last look is at all.
+    if offers.best() is none {
+      stale = List.filled_by(@order.lines.size, part => Size(part))
     }
 
-    if offers.is_empty() { return }
+    for part in replace(edit stale, []) {
+      if part != except and @offer_to_add(part, stakes, tariff) is some(offer) { offers.put(offer) }
+    }
 
     // Other purchases mostly make an offer worse, so only the best one needs to be valued again.
-    while offers.pop(is_better) is some(earlier) {
-      offer = @offer_to_add(earlier.part, stakes, tariff) else continue
-      if leads(offer, offers) { @add(offer.part, offer.packs) }
-      offers.push(offer, is_better)
+    part = offers.next_part() else return
+    offer = @offer_to_add(part, stakes, tariff) else continue
+    if offers.would_lead(offer) {
+      stale = @parts_undervalued_by(part)
+      @add(part, offer.packs)
     }
+
+    offers.put(offer)
   }
 }
 
@@ -142,16 +184,16 @@ fn Basket.offer_to_remove(edit self, part: Size, stakes: Stakes, cut: Cut) -> Of
 fn Basket.shrink(edit self, cut: Cut, except: Size? = none) {
   if cut.excess(@order) <= 0 { return }
   stakes = @forecast.present_stakes()
-  var offers = Heap<Offer>()
+  var offers = Offers {}
   for part in 0..@order.lines.size {
     if part == except { continue }
-    if @offer_to_remove(part, stakes, cut) is some(offer) { offers.push(offer, is_better) }
+    if @offer_to_remove(part, stakes, cut) is some(offer) { offers.put(offer) }
   }
 
-  while cut.excess(@order) > 0 and offers.pop(is_better) is some(earlier) {
-    offer = @offer_to_remove(earlier.part, stakes, cut) else continue
-    if leads(offer, offers) { @remove(offer.part, offer.packs) }
-    offers.push(offer, is_better)
+  while cut.excess(@order) > 0 and offers.next_part() is some(part) {
+    offer = @offer_to_remove(part, stakes, cut) else continue
+    if offers.would_lead(offer) { @remove(part, offer.packs) }
+    offers.put(offer)
   }
 }
 

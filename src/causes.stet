@@ -56,7 +56,7 @@ pub fn of(mine: Mine, forecast: Forecast) -> List<Cause> {
     var scrapped = 0.0, in_repair = 0.0
     for at, lost in blame.by_checkpoint {
       if lost == 0 { continue }
-      per_piece = lost / forecast.pipeline(part, at).mean
+      per_piece = lost / forecast.outlooks[part].pipelines[at].mean
       scrapped += per_piece * need.scrapped[at]
       in_repair += per_piece * need.in_repair[at]
       for wait in need.waits {

@@ -10,6 +10,8 @@ pub const full_intervals = 96
 
 // One part's prospects, at each checkpoint.
 pub data Outlook {
+  // the pieces that are scrapped, in repair or waiting for a subpart
+  pipelines: List<Moments> = [],
   shortages: List<Moments> = [],
   losses: List<List<F64>> = [],  // for each of the part's machines. See Cover.loss.
 }
@@ -73,22 +75,27 @@ pub fn Forecast.restock(edit self, take stock: List<Int>) {
   }
 }
 
-// The pieces that are scrapped, in repair, or waiting for a subpart.
-pub fn Forecast.pipeline(self, part: Size, checkpoint: Size) -> Moments {
+fn Forecast.pipelines_of(self, part: Size) -> List<Moments> {
   need = @demand.parts[part]
-  var count = Moments.poisson(need.scrapped[checkpoint] + need.in_repair[checkpoint])
+  var counts = List.filled_by(
+    need.scrapped.size,
+    at => Moments.poisson(need.scrapped[at] + need.in_repair[at]),
+  )
   for wait in need.waits {
-    shortage = @outlooks[wait.subpart].shortages[checkpoint]
-    count = count.plus(shortage.thinned(wait.shares[checkpoint]))
+    for at, shortage in @outlooks[wait.subpart].shortages {
+      counts[at] = counts[at].plus(shortage.thinned(wait.shares[at]))
+    }
   }
 
-  count
+  counts
 }
 
 // The outlooks of the part's subparts have to be up to date.
 fn Forecast.outlook_of(self, part: Size) -> Outlook {
-  covers = List.filled_by(@demand.checkpoints.size, at => Cover(@pipeline(part, at), @stock[part]))
+  pipelines = @pipelines_of(part)
+  covers = pipelines.map(count => Cover(count, @stock[part]))
   Outlook {
+    pipelines,
     shortages: covers.map(cover => cover.shortage()),
     losses: @demand.parts[part].machines.map(user => {
       count = @machine_counts[user.machine]

@@ -171,3 +171,16 @@ test "many small packs make way for a gearbox, when the engine has to stay too" 
     expect mine.parts.find_where(part => part.name == name) is some(part) and packs[part] == 1
   }
 }
+
+test "a subpart gets another look once its assembly is stocked" {
+  set_time_limit(120s)
+  mine = mine_of(
+    ["Mill,3,"],
+    ["Pump,1,5,0,,,5,", "Seal,1,0.01,0,,,,"],
+    ["Mill,Pump,1,1", "Pump,Seal,1,1e7"],
+  )
+
+  // That covers the pumps in repair and a year's seals, but not pumps to stand in for seals.
+  chosen = packs_for(mine, 2_500_000, 0)
+  expect Forecast(mine, 96, chosen).availability() > 0.999
+}

@@ -11,6 +11,9 @@ pub const least_gain = 1.0 / (365 * 24 * 3600)
 // The part of the way to a part's expected need that's covered in one step.
 const stride_fraction = 1.0 / 16
 
+// Offers whose values are this close are taken in any order.
+const near_tie = 0.05
+
 pub type Basket { pub readonly order: Order, pub readonly forecast: Forecast }
 
 // `intervals` is how finely the forecast divides the year.
@@ -58,8 +61,9 @@ fn Offers.next_part(edit self) -> Size? {
   offer.part
 }
 
+// A near tie counts. Otherwise each purchase would have all its look-alikes valued again.
 fn Offers.would_lead(edit self, offer: Offer) -> Bool {
-  not (@best() is some(best) and is_better(best, offer))
+  not (@best() is some(best) and best.value > offer.value + offer.value.abs() * near_tie)
 }
 
 // The pieces of a part that will be out of use at the end of the year.

@@ -44,11 +44,19 @@ fn Pipeline.mean(self) -> F64 { @base / (1 - @spread) }
 
 fn Pipeline.ratio_after(self, count: F64) -> F64 { (@base + @spread * count) / (count + 1) }
 
+// Most stocks are small, and working these out took over a third of the search's time.
+const ln_factorials: List<F64> = List.filled_by(1024, count => F64(count + 1).ln_gamma())
+
+fn ln_factorial(count: F64) -> F64 {
+  if count.to_int(0, ln_factorials.size - 1) is some(small) { return ln_factorials[small] }
+  (count + 1).ln_gamma()
+}
+
 // ln P(pipeline = count)
 fn Pipeline.ln_chance_of(self, count: F64) -> F64 {
-  if @spread == 0 { return count * @base.ln() - @base - (count + 1).ln_gamma() }
+  if @spread == 0 { return count * @base.ln() - @base - ln_factorial(count) }
   shape = @base / @spread
-  ln_ways = (count + shape).ln_gamma() - shape.ln_gamma() - (count + 1).ln_gamma()
+  ln_ways = (count + shape).ln_gamma() - shape.ln_gamma() - ln_factorial(count)
   ln_ways + shape * (-@spread).log1p() + count * @spread.ln()
 }
 

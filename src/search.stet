@@ -60,14 +60,14 @@ fn with_one_less(start: Basket, part: Size, tariff: Tariff) -> Basket? {
 
 // Each exchange looks at every part at every checkpoint, and this limits the total. A large mine
 // gets fewer exchanges, and needs fewer, since one pack is a small share of its order.
-const exchange_effort = 1_500_000
+const exchange_effort = 3_000_000
 
 // Filling by value can pass over a large pack that no longer fits, or keep one that later purchases
 // made needless. This tries a pack more and a pack less of each part, the largest first.
 fn improve_by_exchanges(edit basket: Basket, tariff: Tariff) {
   costs = basket.order.lines.map(line => tariff.cost(line.supply.pack))
   largest_first = List.filled_by(costs.size, part => Size(part)).sorted_by(part => -costs[part])
-  effort_per_turn = costs.size * basket.forecast.demand.checkpoints.size
+  effort_per_turn = basket.forecast.effort_to_try_all()
   var tried_in_vain = 0, turn = 0
   while tried_in_vain < costs.size and turn * effort_per_turn < exchange_effort {
     part = largest_first[turn % costs.size]

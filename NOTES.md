@@ -18,3 +18,17 @@
    before the next sealift.
 6. Money and cargo space go where they buy the most availability.
 7. A mistake in the planners' files is reported, and never planned around.
+
+## Other rules that a user would notice
+- Money may be left unspent: packs that add less than a second of running time a year aren't ordered.
+- Names match whatever their case. A machine and a part can't share a name.
+- A part can be listed only once in each parent, and can't contain itself.
+- A part with no repair_days can't have a scrap_percent below 100.
+- The subparts of an assembly that can't be repaired add to its failures, and aren't ordered for it.
+- So that the arithmetic holds, a count of pieces is at most 10^15, and a part can fail at most a
+  billion times a year. More is reported as a mistake in the files.
+- A refusal goes to standard error, lists what the minimums need, and prints no order.
+- The ten worst causes of downtime are shown, leaving out any that would print as 0.00%.
+- The report ends by naming machines that have no parts, and non-essential parts that no failure
+  calls for, in case uses.csv lacks a row.
+- The same files and limits always give the same report.

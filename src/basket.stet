@@ -2,7 +2,7 @@
 import graph
 import ./forecast { Forecast, Stakes }
 import ./mine { Mine }
-import ./order { Load, Order, Packs, Price }
+import ./order { Load, Order, Packs, Price, has_same_terms }
 import ./pipeline { Moments }
 
 // Packs that add less than a second of running time a year aren't worth shipping.
@@ -118,6 +118,8 @@ fn Basket.parts_undervalued_by(self, assembly: Size) -> List<Size> {
 
 // Adds packs, best value first, until none both fits and helps.
 pub fn Basket.fill(edit self, stakes: Stakes, tariff: Tariff, except: Size? = none) {
+  claim has_same_terms(@order, old @order)
+
   var offers = Offers {}, stale = List<Size>()
   loop {
     // A purchase can make any part worth buying that wasn't before, so the last look is at all.
@@ -143,6 +145,8 @@ pub fn Basket.fill(edit self, stakes: Stakes, tariff: Tariff, except: Size? = no
 
 // Removes the packs that make no difference at these stakes.
 pub fn Basket.remove_needless(edit self, stakes: Stakes) {
+  claim has_same_terms(@order, old @order)
+
   for part in 0..@order.lines.size {
     loop {
       packs = min(@stride(part), @order.lines[part].optional_packs())
@@ -186,6 +190,8 @@ fn Basket.offer_to_remove(edit self, part: Size, stakes: Stakes, cut: Cut) -> Of
 
 // Removes packs, worst value first, until the cut is made or no more can go.
 fn Basket.shrink(edit self, cut: Cut, except: Size? = none) {
+  claim has_same_terms(@order, old @order)
+
   if cut.excess(@order) <= 0 { return }
   stakes = @forecast.present_stakes()
   var offers = Offers {}
@@ -203,6 +209,8 @@ fn Basket.shrink(edit self, cut: Cut, except: Size? = none) {
 
 // Removes other packs to add one of this part. Returns false if it still doesn't fit.
 pub fn Basket.squeeze_in(edit self, part: Size, surplus: Surplus) -> Bool {
+  claim has_same_terms(@order, old @order)
+
   line = copy @order.lines[part]
   pack = line.supply.pack
   if not pack.is_within(@order.limits) { return false }

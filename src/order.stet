@@ -70,6 +70,13 @@ pub type Order {
   claim @total.price.units == cents(@lines) and @total.weight.units == grams(@lines)
   claim every line in @lines { meets_minimum(line) }
 
+// Whether two orders are for the same parts and limits, whatever their quantities.
+pub spec fn has_same_terms(a: Order, b: Order) -> Bool {
+  a.limits == b.limits
+    and a.lines.size == b.lines.size
+    and every at, line in a.lines { line.supply == b.lines[at].supply }
+}
+
 // The essential minimums don't fit. `needed` is none if their total is too large to count.
 pub data Refusal { lines: List<Line>, needed: Load? }
 
@@ -142,8 +149,7 @@ spec fn has_room(order: Order, pack: Load, packs: Int) -> Bool {
 // Adds as many of the packs as fit.
 pub fn Order.add(edit self, part: Size, wanted: Packs) {
   require part < @lines.size
-  claim @lines.size == (old @lines).size and @limits == old @limits
-  claim every at, line in @lines { line.supply == (old @lines)[at].supply }
+  claim has_same_terms(self, old self)
 
   packs = @packs_that_fit(part, wanted)
   added = Line { supply: @lines[part].supply, packs }.load()
@@ -154,8 +160,7 @@ pub fn Order.add(edit self, part: Size, wanted: Packs) {
 // Removes as many of the packs as the part's minimum allows.
 pub fn Order.remove(edit self, part: Size, unwanted: Packs) {
   require part < @lines.size
-  claim @lines.size == (old @lines).size and @limits == old @limits
-  claim every at, line in @lines { line.supply == (old @lines)[at].supply }
+  claim has_same_terms(self, old self)
 
   packs = min(unwanted, @lines[part].optional_packs())
   removed = Line { supply: @lines[part].supply, packs }.load()

@@ -2,7 +2,7 @@
 import ./basket { Basket, Surplus, Tariff, least_gain }
 import ./forecast { Stakes }
 import ./mine { Mine }
-import ./order { Load, Order }
+import ./order { Load, Order, has_same_terms }
 
 // The search can't see what happens between two checkpoints, so it wants as many as the report has.
 // But it makes many forecasts, and a large mine has to do with fewer.
@@ -17,6 +17,8 @@ const balance_steps = [0.5, 0.25, 0.125, 0.0625, 0.03125]
 data Attempt { basket: Basket, money_share: F64, availability: F64 }
 
 fn Attempt.new(start: Basket, stakes: Stakes, money_share: F64) -> Attempt {
+  claim has_same_terms(result.basket.order, start.order)
+
   var basket = copy start
   basket.fill(stakes, Tariff(start.order.room(), money_share))
   Attempt { availability: basket.forecast.availability(), basket, money_share }
@@ -26,6 +28,8 @@ fn Attempt.new(start: Basket, stakes: Stakes, money_share: F64) -> Attempt {
 // run out first, and which machines will be running otherwise. So each round takes its guess at
 // both from the best order so far.
 fn best_fill(start: Basket) -> Attempt {
+  claim has_same_terms(result.basket.order, start.order)
+
   var best = Attempt(start, start.forecast.full_stakes(), 0.5)
   for step in balance_steps {
     stakes = best.basket.forecast.present_stakes()
@@ -42,6 +46,8 @@ fn best_fill(start: Basket) -> Attempt {
 // Makes room for one more pack of a part, and spends what's left over. Returns none if it can't
 // fit.
 fn with_one_more(start: Basket, part: Size, tariff: Tariff, surplus: Surplus) -> Basket? {
+  claim if result is some(changed) { has_same_terms(changed.order, start.order) }
+
   var basket = copy start
   if not basket.squeeze_in(part, surplus) { return none }
   basket.fill(basket.forecast.present_stakes(), tariff)
@@ -50,6 +56,8 @@ fn with_one_more(start: Basket, part: Size, tariff: Tariff, surplus: Surplus) ->
 
 // Spends one pack's money and weight on other parts. Returns none if the minimum needs every pack.
 fn with_one_less(start: Basket, part: Size, tariff: Tariff) -> Basket? {
+  claim if result is some(changed) { has_same_terms(changed.order, start.order) }
+
   if start.order.lines[part].optional_packs() == 0 { return none }
 
   var basket = copy start
@@ -65,6 +73,8 @@ const exchange_effort = 3_000_000
 // Filling by value can pass over a large pack that no longer fits, or keep one that later purchases
 // made needless. This tries a pack more and a pack less of each part, the largest first.
 fn improve_by_exchanges(edit basket: Basket, tariff: Tariff) {
+  claim has_same_terms(basket.order, old basket.order)
+
   costs = basket.order.lines.map(line => tariff.cost(line.supply.pack))
   largest_first = List.filled_by(costs.size, part => Size(part)).sorted_by(part => -costs[part])
   effort_per_turn = basket.forecast.effort_to_try_all()
@@ -91,6 +101,8 @@ fn improve_by_exchanges(edit basket: Basket, tariff: Tariff) {
 
 // The first fill buys for every machine, even one that something else will have stopped for good.
 fn tidy(edit basket: Basket, tariff: Tariff) {
+  claim has_same_terms(basket.order, old basket.order)
+
   stakes = basket.forecast.hopeful_stakes()
   basket.remove_needless(stakes)
   basket.fill(stakes, tariff)

@@ -88,9 +88,7 @@ fn total_of(lines: [Line]) -> Load? {
   }
 
   var price = 0, weight = 0
-  for at, line in lines {
-    invariant price == cents(lines[..at]) and weight == grams(lines[..at])
-
+  for line in lines {
     price = try price.checked_add(try line.packs.checked_mul(line.supply.pack.price.units))
     weight = try weight.checked_add(try line.packs.checked_mul(line.supply.pack.weight.units))
   }

@@ -97,6 +97,15 @@ fn total_of(lines: [Line]) -> Load? {
 }
 
 fn essential_lines(supplies: [Supply]) -> List<Line> {
+  claim result.size == supplies.size
+  claim every at, line in result { line.supply == supplies[at] and meets_minimum(line) }
+
+  // One pack fewer of any part would leave it below its minimum.
+  claim every line in result {
+    line.packs == 0
+      or line.supply.on_hand + (line.packs - 1) * line.supply.pack_size < line.supply.minimum
+  }
+
   supplies.map(supply => Line { supply, packs: supply.essential_packs() })
 }
 

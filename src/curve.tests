@@ -25,3 +25,10 @@ test "an order of nothing, or of one pack, has no repeated points" {
   (limits, size) = each((Load { price: 0, weight: 9 }, 1), (Load { price: 10, weight: 9 }, 2))
   expect up_to(mine, search.choose_order(mine, limits)).size == size
 }
+
+test "the example's curve leaves out 266,160.00, which buys less than 224,590.00" {
+  mine = example_mine()
+  points = up_to(mine, search.choose_order(mine, Load { price: 300_000, weight: 12_000 }))
+  prices = points.map(point => point.load.price)
+  expect prices.size == 10 and prices.last_items(3) == [212_860, 224_590, 293_040]
+}

@@ -24,6 +24,64 @@ test "prints the plan" with scenarios {
   })
 }
 
+// Runs the command on a mine with one kind of machine, and expects exactly this report.
+fn expect_report(limits: Str, trucks: Int, part_rows: [Str], use_rows: [Str], expected: [u8]) {
+  with_mine(() => {
+    write_file("mine/machines.csv", machines_header + "Truck,{trucks},\n")
+    write_file("mine/parts.csv", parts_header + part_rows.join("\n"))
+    write_file("mine/uses.csv", uses_header + use_rows.join("\n"))
+    expect run_command("mine {limits}") == CommandResult { stdout: expected.utf8_lossy() }
+  })
+}
+
+const dear_point: [u8] = embed "../test/dear_point.out"
+
+test "a point that a cheaper one beats is left out of the curve" with scenarios {
+  expect_report(
+    "--budget 800 --weight 20",
+    trucks: 1,
+    ["Belt,1,150,5,,,,", "Hose,1,30,20,,,,", "Lamp,1,150,3,,,,"],
+    ["Truck,Belt,1,0.5", "Truck,Hose,1,1", "Truck,Lamp,1,0.5"],
+    dear_point,
+  )
+}
+
+const dear_point_with_stock: [u8] = embed "../test/dear_point_with_stock.out"
+
+test "a beaten point is left out when the mine has stock" with scenarios {
+  expect_report(
+    "--budget 600 --weight 30",
+    trucks: 1,
+    ["Belt,1,200,20,,,,", "Hose,1,30,10,,,,", "Lamp,1,20,10,1,,,", "Filter,1,300,3,,,,"],
+    ["Truck,Belt,1,0.3", "Truck,Hose,1,0.2", "Truck,Lamp,1,0.3", "Truck,Filter,1,0.3"],
+    dear_point_with_stock,
+  )
+}
+
+const dear_point_with_minimum: [u8] = embed "../test/dear_point_with_minimum.out"
+
+test "a beaten point is left out when a part is essential" with scenarios {
+  expect_report(
+    "--budget 500 --weight 30",
+    trucks: 4,
+    ["Belt,1,150,8,1,,,", "Hose,1,80,8,,,,", "Lamp,1,10,20,,,,", "Filter,1,80,1,,1,,"],
+    ["Truck,Belt,1,0.5", "Truck,Hose,1,0.2", "Truck,Lamp,1,0.2", "Truck,Filter,1,0.2"],
+    dear_point_with_minimum,
+  )
+}
+
+const tiny_gains: [u8] = embed "../test/tiny_gains.out"
+
+test "points are compared before rounding, so several can print as 100.00%" with scenarios {
+  expect_report(
+    "--budget 100 --weight 100",
+    trucks: 2,
+    ["Belt,1,10,1,,,,"],
+    ["Truck,Belt,1,1"],
+    tiny_gains,
+  )
+}
+
 test "refuses a plan whose essential minimums don't fit, and prints no order" with scenarios {
   (limits, reason) = each(
     ("--budget 399.99 --weight 6", "cost 400.00, which is 0.01 over the budget"),

@@ -10,6 +10,17 @@ const steps = 10
 
 pub data Point { load: Load, availability: F64 }
 
+pub type Curve { pub readonly points: List<Point> }
+  claim rises(@points)
+
+// Each point costs more than the one before, and gives more availability.
+spec fn rises(points: [Point]) -> Bool {
+  every at in 1..points.size {
+    points[at].load.price > points[at - 1].load.price
+      and points[at].availability > points[at - 1].availability
+  }
+}
+
 fn cut_back(start: Basket, budget: Price) -> Basket {
   options = Surplus.all.map(surplus => {
     var basket = copy start
@@ -22,7 +33,7 @@ fn cut_back(start: Basket, budget: Price) -> Basket {
 }
 
 // Runs in even steps from the essential minimums alone up to the order.
-pub fn up_to(mine: Mine, order: Order) -> List<Point> {
+pub fn up_to(mine: Mine, order: Order) -> Curve {
   essentials = Order.of_essentials(order.lines.map(line => line.supply), order.limits) catch _ {
     panic("an order covers its essentials")
   }
@@ -40,5 +51,5 @@ pub fn up_to(mine: Mine, order: Order) -> List<Point> {
     points.push(Point { load: basket.order.total, availability: forecast.availability() })
   }
 
-  points.reversed()
+  Curve { points: points.reversed() }
 }

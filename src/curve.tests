@@ -4,7 +4,7 @@ test "the curve rises from the essentials to the order, close to what each budge
   mine = example_mine()
   limits = Load { price: 400_000, weight: 20_000 }
   order = search.choose_order(mine, limits)
-  points = up_to(mine, order)
+  points = up_to(mine, order).points
   expect points.size == 11
   expect points[0].load == Load { price: 26_200, weight: 901 } and points[10].load == order.total
   for at in 1..points.size {
@@ -23,12 +23,12 @@ test "the curve rises from the essentials to the order, close to what each budge
 test "an order of nothing, or of one pack, has no repeated points" {
   mine = mine_of(["Truck,1,"], ["Belt,1,10,1,,,,"], ["Truck,Belt,1,1"])
   (limits, size) = each((Load { price: 0, weight: 9 }, 1), (Load { price: 10, weight: 9 }, 2))
-  expect up_to(mine, search.choose_order(mine, limits)).size == size
+  expect up_to(mine, search.choose_order(mine, limits)).points.size == size
 }
 
 test "the example's curve leaves out 266,160.00, which buys less than 224,590.00" {
   mine = example_mine()
-  points = up_to(mine, search.choose_order(mine, Load { price: 300_000, weight: 12_000 }))
+  points = up_to(mine, search.choose_order(mine, Load { price: 300_000, weight: 12_000 })).points
   prices = points.map(point => point.load.price)
   expect prices.size == 10 and prices.last_items(3) == [212_860, 224_590, 293_040]
 }

@@ -135,7 +135,7 @@ pub fn of_order(mine: Mine, order: Order) -> Text {
     summary(order, without, planned),
     "ORDER\n{order_table(mine, order, planned)}",
     "AVAILABILITY BY MACHINE\n{machine_table(mine, without, planned)}",
-    "AVAILABILITY AGAINST SPENDING\n{curve_table(curve.up_to(mine, order))}",
+    "AVAILABILITY AGAINST SPENDING\n{curve_table(curve.up_to(mine, order).points)}",
     "LIKELIEST CAUSES OF DOWNTIME\n{cause_table(mine, planned)}",
   ]
 

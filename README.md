@@ -63,7 +63,8 @@ Assemblies can nest, and a part can be used in many places, which then share its
 - **Availability** is the share of the year that machines aren't waiting for a part.
 - **Failures** is how many pieces will be called for in the year, including those that get repaired.
 - **The curve** runs from the essential minimums up to the order. Each point is a real order, made by
-  cutting back the one above. A run with that budget may do a little better.
+  cutting back a dearer one. It's shown only if it gives more availability than every cheaper point,
+  before rounding. A run with that budget may do a little better.
 - **Short** is the part's expected shortage, in pieces missing on an average day, and **Lost** is the
   availability that the cause costs. A repair's wait for a subpart is blamed on the subpart.
 

@@ -21,7 +21,45 @@ spec fn rises(points: [Point]) -> Bool {
   }
 }
 
+// Whether `point` costs no more than `other`, and `other` gives no more availability.
+spec fn is_as_good(point: Point, other: Point) -> Bool {
+  point.load.price <= other.load.price and not other.availability > point.availability
+}
+
+// Keeps the candidates that give more availability than every cheaper one.
+fn Curve.of(candidates: [Point]) -> Curve {
+  proved require every at in 1..candidates.size {
+    candidates[at].load.price > candidates[at - 1].load.price
+  }
+
+  claim every point in result.points {
+    any candidate in candidates { identical(point, candidate) }
+  }
+
+  claim every candidate in candidates {
+    any point in result.points { is_as_good(point, candidate) }
+  }
+
+  var points = List<Point>()
+  for at, candidate in candidates {
+    invariant every seen in candidates[..at] {
+      any point in points { is_as_good(point, seen) }
+    }
+
+    invariant every point in points {
+      any seen in candidates[..at] { identical(point, seen) }
+    }
+
+    if points.last() is some(best) and not candidate.availability > best.availability { continue }
+    points.push(candidate)
+  }
+
+  Curve { points }
+}
+
 fn cut_back(start: Basket, budget: Price) -> Basket {
+  claim result.order.total.price <= budget
+
   options = Surplus.all.map(surplus => {
     var basket = copy start
     basket.cut_budget(budget, surplus)
@@ -32,7 +70,7 @@ fn cut_back(start: Basket, budget: Price) -> Basket {
   options.max_by(basket => basket.forecast.availability()) else panic("Surplus has cases")
 }
 
-// Runs in even steps from the essential minimums alone up to the order.
+// Tries budgets in even steps from the essential minimums alone up to the order.
 pub fn up_to(mine: Mine, order: Order) -> Curve {
   essentials = Order.of_essentials(order.lines.map(line => line.supply), order.limits) catch _ {
     panic("an order covers its essentials")
@@ -51,5 +89,5 @@ pub fn up_to(mine: Mine, order: Order) -> Curve {
     points.push(Point { load: basket.order.total, availability: forecast.availability() })
   }
 
-  Curve { points: points.reversed() }
+  Curve.of(points.reversed())
 }

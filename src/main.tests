@@ -82,6 +82,43 @@ test "points are compared before rounding, so several can print as 100.00%" with
   )
 }
 
+const beaten_order: [u8] = embed "../test/beaten_order.out"
+
+test "a cheaper point that beats the order becomes the order" with scenarios {
+  expect_report(
+    "--budget 1000 --weight 30",
+    trucks: 4,
+    [
+      "Belt,1,10,9,,,,",
+      "Hose,1,10,24,,,,",
+      "Lamp,1,100,15,,,,",
+      "Filter,1,20,7,,,,",
+      "Valve,1,30,22,1,,,",
+      "Fuse,1,20,2,,,,",
+    ],
+    [
+      "Truck,Belt,1,0.3",
+      "Truck,Hose,1,0.5",
+      "Truck,Lamp,1,0.5",
+      "Truck,Filter,1,1",
+      "Truck,Valve,1,1",
+      "Truck,Fuse,1,0.1",
+    ],
+    beaten_order,
+  )
+}
+
+test "the cheapest point that ties with the order becomes the order" with scenarios {
+  // The oil that this budget buys is gone within an hour, which is too soon for the forecast to
+  // see.
+  with_mine(() => {
+    write_file("mine/parts.csv", parts_header + "Oil,1,1,0,,5,,")
+    write_file("mine/uses.csv", uses_header + "Truck,Oil,1,1e6")
+    report = run_command("mine --budget 100 --weight 1").stdout
+    expect report.lines()[1] == "Cost          5.00 of 100.00"
+  })
+}
+
 test "refuses a plan whose essential minimums don't fit, and prints no order" with scenarios {
   (limits, reason) = each(
     ("--budget 399.99 --weight 6", "cost 400.00, which is 0.01 over the budget"),

@@ -52,3 +52,55 @@ test "any mine that can be read gets a report or a refusal" (seed: u64) {
 
   expect not text.contains("NaN") and not text.contains("inf") and not text.contains("-")
 }
+
+// A truck with heavy parts, so that weight runs out before money. A few are used by the million.
+fn heavy_mine(edit rng: Rng) -> Mine {
+  var parts = List<Text>(), uses = List<Text>()
+  for name in ["A", "B", "C", "D", "E", "F"] {
+    pack = "{rng.between(1, 2)},{pick(edit rng, ["10", "20", "30", "150"])},{rng.between(1, 24)}"
+    parts.push("{name},{pack},{rng.below(2)},{if rng.chance(0.1) { 1 } else { 0 }},,")
+    rate = if rng.chance(0.05) { "1e6" } else { pick(edit rng, ["0.1", "0.3", "0.5", "1", "3"]) }
+    uses.push("Truck,{name},1,{rate}")
+  }
+
+  mine_of(["Truck,{rng.between(1, 4)},"], parts.map(row => row[..]), uses.map(row => row[..]))
+}
+
+// The words of each row of a section, below its headings.
+fn rows_under(title: Str, report: Str) -> List<List<Text>> {
+  (_, rest) = report.cut_text("{title}\n")
+  (section, _) = (rest else panic("the report has that section")).cut_text("\n\n")
+  section.lines()[1..].map(line => line.words().map(word => Text(word)))
+}
+
+test "the whole report describes the curve's last point, against the limits that were given" {
+  set_time_limit(120s)
+  var rng = random.new(1)
+  for _ in 0..300 {
+    mine = heavy_mine(edit rng)
+    limits = Load { price: Money(rng.between(500, 1000)), weight: Kilograms(rng.between(50, 80)) }
+    report = of_order(mine, search.choose_order(mine, limits))
+
+    // Add up the printed order afresh.
+    var stock = mine.parts.map(part => Int(part.supply.on_hand))
+    var total = Load { price: 0, weight: 0 }
+    for row in rows_under("ORDER", report) {
+      part = try mine.parts.find_where(part => part.name == row[0])
+      packs = try row[1].to_int()
+      supply = mine.parts[part].supply
+      stock[part] += packs * supply.pack_size
+      total.price += supply.pack.price * packs
+      total.weight += supply.pack.weight * packs
+    }
+
+    availability = percent(Forecast(mine, full_intervals, stock).availability())
+    last = try rows_under("SPENDING", report).last()
+    expect last[..3] == [money(total.price), weight_cell(total.weight), availability]
+    expect rows_under("BY MACHINE", report)[0][3] == availability
+    expect report.starts_with("Availability  {availability},")
+    expect report.lines()[1..3] == [
+      "Cost          {money(total.price)} of {money(limits.price)}",
+      "Weight        {kilograms(total.weight)} of {kilograms(limits.weight)} kg",
+    ]
+  }
+}

@@ -19,6 +19,7 @@
 6. Money and cargo space go where they buy the most availability.
 7. A mistake in the planners' files is reported, and never planned around.
 8. Down the curve, each point costs more than the one before and gives more availability.
+9. The curve's last point is the order that's printed.
 
 ## Other rules that a user would notice
 - Money may be left unspent: packs that add less than a second of running time a year aren't ordered.

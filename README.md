@@ -65,6 +65,8 @@ Assemblies can nest, and a part can be used in many places, which then share its
 - **The curve** runs from the essential minimums up to the order. Each point is a real order, made by
   cutting back a dearer one. It's shown only if it gives more availability than every cheaper point,
   before rounding. A run with that budget may do a little better.
+- **The order** is the curve's last point. If a cheaper point gives as much availability as the order
+  that the search found, the best such point (the cheapest, in a tie) is the order instead.
 - **Short** is the part's expected shortage, in pieces missing on an average day, and **Lost** is the
   availability that the cause costs. A repair's wait for a subpart is blamed on the subpart.
 

@@ -230,5 +230,5 @@ pub fn Basket.squeeze_in(edit self, part: Size, surplus: Surplus) -> Bool {
 // Removes packs to meet a lower budget, which has to cover the essential minimums.
 pub fn Basket.cut_budget(edit self, budget: Price, surplus: Surplus) {
   @shrink(Cut { resource: :money, target: Load { ..@order.limits, price: budget }, surplus })
-  @order.lower_budget(budget)
+  @order.set_budget(budget)
 }

@@ -1,5 +1,6 @@
 // The curve of availability against spending. Each point is a real order, made by cutting back the
-// one above it, which is far quicker than a search of its own.
+// one above it, which is far quicker than a search of its own. A cut can turn out better than what
+// it was cut from, so the order to place is the curve's last point, and not always the search's.
 import ./basket { Basket, Surplus, Tariff }
 import ./forecast { Forecast, full_intervals }
 import ./mine { Mine }
@@ -8,28 +9,32 @@ import ./search
 
 const steps = 10
 
-pub data Point { load: Load, availability: F64 }
+pub data Point { order: Order, availability: F64 }
 
 pub type Curve { pub readonly points: List<Point> }
-  claim rises(@points)
+  claim @points.size > 0 and rises(@points)
+
+// The order to place.
+pub fn Curve.order(self) -> read Order { @points[@points.size - 1].order }
 
 // Each point costs more than the one before, and gives more availability.
 spec fn rises(points: [Point]) -> Bool {
   every at in 1..points.size {
-    points[at].load.price > points[at - 1].load.price
+    points[at].order.total.price > points[at - 1].order.total.price
       and points[at].availability > points[at - 1].availability
   }
 }
 
 // Whether `point` costs no more than `other`, and `other` gives no more availability.
 spec fn is_as_good(point: Point, other: Point) -> Bool {
-  point.load.price <= other.load.price and not other.availability > point.availability
+  point.order.total.price <= other.order.total.price and not other.availability > point.availability
 }
 
 // Keeps the candidates that give more availability than every cheaper one.
 fn Curve.of(candidates: [Point]) -> Curve {
+  proved require candidates.size > 0
   proved require every at in 1..candidates.size {
-    candidates[at].load.price > candidates[at - 1].load.price
+    candidates[at].order.total.price > candidates[at - 1].order.total.price
   }
 
   claim every point in result.points {
@@ -42,6 +47,11 @@ fn Curve.of(candidates: [Point]) -> Curve {
 
   var points = List<Point>()
   for at, candidate in candidates {
+    invariant rises(points)
+    invariant if points.last() is some(best) {
+      at > 0 and best.order.total.price <= candidates[at - 1].order.total.price
+    }
+
     invariant every seen in candidates[..at] {
       any point in points { is_as_good(point, seen) }
     }
@@ -77,7 +87,7 @@ pub fn up_to(mine: Mine, order: Order) -> Curve {
   }
 
   var forecast = Forecast(mine, full_intervals, order.stock())
-  var points: List<Point> = [Point { load: order.total, availability: forecast.availability() }]
+  var points: List<Point> = [Point { order, availability: forecast.availability() }]
   var basket = Basket(mine, order, search.intervals_for(mine))
   for step in reverse 0..steps {
     extra = (order.total.price - essentials.total.price).mul_div(step, steps, :down)
@@ -86,7 +96,9 @@ pub fn up_to(mine: Mine, order: Order) -> Curve {
     if basket.order.total.price <= budget { continue }
     basket = cut_back(basket, budget)
     forecast.restock(basket.order.stock())
-    points.push(Point { load: basket.order.total, availability: forecast.availability() })
+    var cheaper = copy basket.order
+    cheaper.set_budget(order.limits.price)
+    points.push(Point { order: cheaper, availability: forecast.availability() })
   }
 
   Curve.of(points.reversed())

@@ -6,14 +6,16 @@ test "the curve rises from the essentials to the order, close to what each budge
   order = search.choose_order(mine, limits)
   points = up_to(mine, order).points
   expect points.size == 11
-  expect points[0].load == Load { price: 26_200, weight: 901 } and points[10].load == order.total
+  expect points[0].order.total == Load { price: 26_200, weight: 901 }
+    and points[10].order.total == order.total
   for at in 1..points.size {
-    expect points[at].load.price > points[at - 1].load.price and points[at].load.is_within(limits)
+    expect points[at].order.total.price > points[at - 1].order.total.price
+      and points[at].order.total.is_within(limits)
     expect points[at].availability > points[at - 1].availability
   }
 
   for point in [points[1], points[4], points[7]] {
-    searched = search.choose_order(mine, Load { ..limits, price: point.load.price })
+    searched = search.choose_order(mine, Load { ..limits, price: point.order.total.price })
     expect (
       Forecast(mine, full_intervals, searched.stock()).availability() - point.availability
     ).abs() < 0.01
@@ -29,6 +31,6 @@ test "an order of nothing, or of one pack, has no repeated points" {
 test "the example's curve leaves out 266,160.00, which buys less than 224,590.00" {
   mine = example_mine()
   points = up_to(mine, search.choose_order(mine, Load { price: 300_000, weight: 12_000 })).points
-  prices = points.map(point => point.load.price)
+  prices = points.map(point => point.order.total.price)
   expect prices.size == 10 and prices.last_items(3) == [212_860, 224_590, 293_040]
 }

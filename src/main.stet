@@ -2,6 +2,7 @@
 import cli
 import io
 import system
+import ./curve
 import ./demand { TooManyFailures }
 import ./input { InputError, Sheet }
 import ./mine { Mine }
@@ -44,7 +45,7 @@ fn main() -> u8 {
   }
 
   limits = Load { price: options.budget, weight: options.weight }
-  text = report.of_order(mine, search.choose_order(mine, limits)) catch e {
+  text = report.of_plan(mine, curve.up_to(mine, search.choose_order(mine, limits))) catch e {
     match e {
       Refusal(refusal) => {
         io.print_error("spares: the plan is refused: {report.of_refusal(mine, limits, refusal)}")

@@ -123,8 +123,8 @@ pub fn Order.of_essentials(supplies: [Supply], limits: Load) -> Order {
 
 pub fn Order.stock(self) -> List<Int> { @lines.map(line => line.stock()) }
 
-pub fn Order.lower_budget(edit self, budget: Price) {
-  require @total.price <= budget <= @limits.price
+pub fn Order.set_budget(edit self, budget: Price) {
+  require @total.price <= budget
 
   @limits.price = budget
 }

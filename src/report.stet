@@ -2,7 +2,7 @@
 import printf
 import unicode { Align }
 import ./causes
-import ./curve
+import ./curve { Curve, Point }
 import ./forecast { Forecast, full_intervals }
 import ./mine { Mine }
 import ./order { Kilograms, Line, Load, Money, Order, Refusal }
@@ -68,12 +68,12 @@ fn bar(share: F64) -> Text {
   "#".repeat((share * F64(bar_width)).round().to_int_clamped(0, bar_width))
 }
 
-fn curve_table(points: [curve.Point]) -> Text {
+fn curve_table(points: [Point]) -> Text {
   var rows: List<List<Text>> = [["Cost", "kg", "Availability"]]
   for point in points {
     rows.push([
-      money(point.load.price),
-      weight_cell(point.load.weight),
+      money(point.order.total.price),
+      weight_cell(point.order.total.weight),
       percent(point.availability),
       bar(point.availability),
     ])
@@ -128,14 +128,16 @@ fn warnings(mine: Mine, planned: Forecast) -> List<Text> {
   lines.map(line => printf.replace_control_chars(line))
 }
 
-pub fn of_order(mine: Mine, order: Order) -> Text {
+// Describes the order that the curve ends at.
+pub fn of_plan(mine: Mine, curve: Curve) -> Text {
+  order = curve.order()
   without = Forecast(mine, full_intervals, mine.parts.map(part => Int(part.supply.on_hand)))
   planned = Forecast(mine, full_intervals, order.stock())
   var sections: List<Text> = [
     summary(order, without, planned),
     "ORDER\n{order_table(mine, order, planned)}",
     "AVAILABILITY BY MACHINE\n{machine_table(mine, without, planned)}",
-    "AVAILABILITY AGAINST SPENDING\n{curve_table(curve.up_to(mine, order).points)}",
+    "AVAILABILITY AGAINST SPENDING\n{curve_table(curve.points)}",
     "LIKELIEST CAUSES OF DOWNTIME\n{cause_table(mine, planned)}",
   ]
 

@@ -1,4 +1,5 @@
 import random { Rng }
+import ./curve { up_to }
 import ./samples { mine_of }
 import ./search
 
@@ -46,7 +47,7 @@ test "any mine that can be read gets a report or a refusal" (seed: u64) {
     weight: Kilograms.units(amounts[rng.below(4)]),
   }
 
-  text = of_order(mine, search.choose_order(mine, limits)) catch Refusal(refusal) {
+  text = of_plan(mine, up_to(mine, search.choose_order(mine, limits))) catch Refusal(refusal) {
     of_refusal(mine, limits, refusal)
   }
 
@@ -79,7 +80,7 @@ test "the whole report describes the curve's last point, against the limits that
   for _ in 0..300 {
     mine = heavy_mine(edit rng)
     limits = Load { price: Money(rng.between(500, 1000)), weight: Kilograms(rng.between(50, 80)) }
-    report = of_order(mine, search.choose_order(mine, limits))
+    report = of_plan(mine, up_to(mine, search.choose_order(mine, limits)))
 
     // Add up the printed order afresh.
     var stock = mine.parts.map(part => Int(part.supply.on_hand))

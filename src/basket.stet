@@ -227,8 +227,14 @@ pub fn Basket.squeeze_in(edit self, part: Size, surplus: Surplus) -> Bool {
   @order.lines[part].packs > line.packs
 }
 
-// Removes packs to meet a lower budget, which has to cover the essential minimums.
-pub fn Basket.cut_budget(edit self, budget: Price, surplus: Surplus) {
+// Removes packs to meet a lower budget, which has to cover the essential minimums, and spends
+// what's left of it. The order keeps its own limits.
+pub fn Basket.cut_to(edit self, budget: Price, surplus: Surplus) {
+  claim has_same_terms(@order, old @order) and @order.total.price <= budget
+
+  given = @order.limits.price
   @shrink(Cut { resource: :money, target: Load { ..@order.limits, price: budget }, surplus })
   @order.set_budget(budget)
+  @fill(@forecast.present_stakes(), Tariff(@order.room(), 1))
+  @order.set_budget(given)
 }

@@ -1,10 +1,10 @@
 // The curve of availability against spending. Each point is a real order, made by cutting back the
 // one above it, which is far quicker than a search of its own. A cut can turn out better than what
 // it was cut from, so the order to place is the curve's last point, and not always the search's.
-import ./basket { Basket, Surplus, Tariff }
+import ./basket { Basket, Surplus }
 import ./forecast { Forecast, full_intervals }
 import ./mine { Mine }
-import ./order { Load, Order, Price }
+import ./order { Load, Order, Price, has_same_terms }
 import ./search
 
 const steps = 10
@@ -68,12 +68,11 @@ fn Curve.of(candidates: [Point]) -> Curve {
 }
 
 fn cut_back(start: Basket, budget: Price) -> Basket {
-  claim result.order.total.price <= budget
+  claim has_same_terms(result.order, start.order) and result.order.total.price <= budget
 
   options = Surplus.all.map(surplus => {
     var basket = copy start
-    basket.cut_budget(budget, surplus)
-    basket.fill(basket.forecast.present_stakes(), Tariff(basket.order.room(), 1))
+    basket.cut_to(budget, surplus)
     basket
   })
 
@@ -82,6 +81,11 @@ fn cut_back(start: Basket, budget: Price) -> Basket {
 
 // Tries budgets in even steps from the essential minimums alone up to the order.
 pub fn up_to(mine: Mine, order: Order) -> Curve {
+  // An Order keeps its own limits and minimums. This says that every point has the same ones.
+  claim if succeeds {
+    every point in result.points { has_same_terms(point.order, order) }
+  }
+
   essentials = Order.of_essentials(order.lines.map(line => line.supply), order.limits) catch _ {
     panic("an order covers its essentials")
   }
@@ -90,15 +94,16 @@ pub fn up_to(mine: Mine, order: Order) -> Curve {
   var points: List<Point> = [Point { order, availability: forecast.availability() }]
   var basket = Basket(mine, order, search.intervals_for(mine))
   for step in reverse 0..steps {
+    invariant has_same_terms(basket.order, order)
+    invariant every point in points { has_same_terms(point.order, order) }
+
     extra = (order.total.price - essentials.total.price).mul_div(step, steps, :down)
       else panic("a share is no more than the whole")
     budget = essentials.total.price + extra
     if basket.order.total.price <= budget { continue }
     basket = cut_back(basket, budget)
     forecast.restock(basket.order.stock())
-    var cheaper = copy basket.order
-    cheaper.set_budget(order.limits.price)
-    points.push(Point { order: cheaper, availability: forecast.availability() })
+    points.push(Point { order: basket.order, availability: forecast.availability() })
   }
 
   Curve.of(points.reversed())

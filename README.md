@@ -50,7 +50,7 @@ in any order. Other columns are ignored.
 | | pack_size | Pieces in a pack | |
 | | pack_price, pack_kg | For a whole pack, to at most 2 and 3 decimal places | |
 | | on_hand | Usable spare pieces at the mine | 0 |
-| | essential_minimum | Marks the part essential: the mine must start the year with this many | not essential |
+| | essential_minimum | Marks the part essential: the mine must start the year with this many, counting those on hand | not essential |
 | | repair_days | How long a repair at the mine takes | can't be repaired |
 | | scrap_percent | Failed pieces that are beyond repair | 0, if it can be repaired |
 | uses.csv | parent, part | The part is fitted in this machine or assembly | |
@@ -60,7 +60,8 @@ in any order. Other columns are ignored.
 Assemblies can nest, and a part can be used in many places, which then share its stock.
 
 ## Reading the report
-- **Availability** is the share of the year that machines aren't waiting for a part.
+- **Availability** is the share of the year that machines aren't waiting for a part, weighted by
+  their count and importance.
 - **Failures** is how many pieces will be called for in the year, including those that get repaired.
 - **The curve** runs from the essential minimums up to the order. Each point is a real order, made by
   cutting back a dearer one. It's shown only if it gives more availability than every cheaper point,
@@ -78,16 +79,24 @@ come at random at a steady rate, even while a machine is down, that the workshop
 that no part is taken from another machine or from scrap.
 
 The search starts from the essential minimums, adds the packs that buy the most availability for
-their money and weight, and then tries exchanges. It can miss the very best order.
+their money and weight, and then tries exchanges.
+
+It can miss the very best order, so **a larger budget can give a dearer order that is slightly
+worse.** At 12000 kg, the example gets 96.46% for 232,470.00 from a budget of 250000, and 96.43% for
+293,040.00 from 300000.
 
 It takes under a second for the example, about 12 s for 2,000 parts and 45 s for 10,000. It's slower
 if one assembly has hundreds of direct subparts: 20 s for 400, and three minutes for 2,000.
 
 ## What's proved, and what's only tested
-Proved, of the order that the search returns for the parts and limits that it's given:
+Proved, of the search's order and of every point of the curve, for the parts and limits that the
+search is given:
 - It never exceeds the budget or the weight allowance, and its totals are the exact sums of its packs.
 - It consists of whole packs, and never a negative number of them.
 - Every essential part reaches its minimum, counting the stock on hand.
+
+Proved of the curve: each point costs more than the one before, and has a higher availability figure.
+A point that was tried is left out only if a cheaper one has as high a figure.
 
 Also proved, of the search's first step: it buys the fewest packs that bring the stock on hand up to
 each minimum, and it refuses the plan exactly when those packs don't fit.
@@ -99,4 +108,6 @@ Only tested:
   three levels of parts, under the assumptions above.
 - How good the order is. On 200 small mines it's compared with every possible order. It's the best
   one in at least 195, and within 1 point of it in all.
-- The curve and the causes of downtime.
+- That the report describes the curve's last point, and that a point's figure is its order's forecast.
+- Which points are tried for the curve, and how good they are.
+- The causes of downtime.

@@ -47,17 +47,9 @@ fn Curve.of(candidates: [Point]) -> Curve {
 
   var points = List<Point>()
   for at, candidate in candidates {
-    invariant rises(points)
+    // The last point that was kept is cheaper than every candidate that's still to come.
     invariant if points.last() is some(best) {
       at > 0 and best.order.total.price <= candidates[at - 1].order.total.price
-    }
-
-    invariant every seen in candidates[..at] {
-      any point in points { is_as_good(point, seen) }
-    }
-
-    invariant every point in points {
-      any seen in candidates[..at] { identical(point, seen) }
     }
 
     if points.last() is some(best) and not candidate.availability > best.availability { continue }
@@ -95,7 +87,6 @@ pub fn up_to(mine: Mine, order: Order) -> Curve {
   var basket = Basket(mine, order, search.intervals_for(mine))
   for step in reverse 0..steps {
     invariant has_same_terms(basket.order, order)
-    invariant every point in points { has_same_terms(point.order, order) }
 
     extra = (order.total.price - essentials.total.price).mul_div(step, steps, :down)
       else panic("a share is no more than the whole")

@@ -20,6 +20,8 @@ None.
 
 ## Other rules that a user would notice
 - Money may be left unspent: packs that add less than a second of running time a year aren't ordered.
+- The forecast looks at the mine up to six days apart. Two orders whose supply of a heavily used part
+  runs out between the same two looks can tie, and then the cheaper point is ordered.
 - Names match whatever their case. A machine and a part can't share a name.
 - A part can be listed only once in each parent, and can't contain itself.
 - A part with no repair_days can't have a scrap_percent below 100.

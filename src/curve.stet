@@ -2,9 +2,10 @@
 // one above it, which is far quicker than a search of its own. A cut can turn out better than what
 // it was cut from, so the order to place is the curve's last point, and not always the search's.
 import ./basket { Basket, Surplus }
+import ./demand { TooManyFailures }
 import ./forecast { Forecast, full_intervals }
 import ./mine { Mine }
-import ./order { Load, Order, Price, has_same_terms }
+import ./order { Load, Order, Price, has_same_terms, minimums_fit_if_any_order_does }
 import ./search
 
 const steps = 10
@@ -71,14 +72,16 @@ fn cut_back(start: Basket, budget: Price) -> Basket {
   options.max_by(basket => basket.forecast.availability()) else panic("Surplus has cases")
 }
 
-// Tries budgets in even steps from the essential minimums alone up to the order.
-pub fn up_to(mine: Mine, order: Order) -> Curve {
+// Tries budgets in even steps from the essential minimums alone up to the order. The list of
+// failures is written out so that the curve can never come to refuse a plan.
+pub fn up_to(mine: Mine, order: Order) -> Curve fails TooManyFailures {
   // An Order keeps its own limits and minimums. This says that every point has the same ones.
   claim if succeeds {
     every point in result.points { has_same_terms(point.order, order) }
   }
 
   essentials = Order.of_essentials(order.lines.map(line => line.supply), order.limits) catch _ {
+    prove false by { minimums_fit_if_any_order_does(order.lines, order.limits) }
     panic("an order covers its essentials")
   }
 

@@ -12,7 +12,8 @@ const days_in_year = 365
 // Beyond this, floats are too coarse for the odds of a shortage.
 const max_failures_per_year = 1e9
 
-pub data TooManyFailures { part: Text }
+// Only this module can make one, so the search can't give up by it.
+pub type TooManyFailures { pub readonly part: Text }
 
 // A day on which the mine is looked at, and the share of the year that it stands for.
 pub data Checkpoint { day: F64, weight: F64 }

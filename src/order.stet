@@ -77,6 +77,24 @@ pub spec fn has_same_terms(a: Order, b: Order) -> Bool {
     and every at, line in a.lines { line.supply == b.lines[at].supply }
 }
 
+spec fn packs_lacking(supply: Supply) -> Int {
+  max(supply.minimum - supply.on_hand, 0).ceil_div(supply.pack_size)
+}
+
+// Whether the limits cover what the essential parts lack, in whole packs.
+pub spec fn minimums_fit(supplies: [Supply], limits: Load) -> Bool {
+  supplies.sum(supply => packs_lacking(supply) * supply.pack.price.units) <= limits.price.units
+    and supplies.sum(supply => packs_lacking(supply) * supply.pack.weight.units)
+      <= limits.weight.units
+}
+
+// The harm in a refusal: the planners could have made an order by hand that keeps every rule.
+pub proof fn minimums_fit_if_any_order_does(lines: [Line], limits: Load) {
+  require every line in lines { meets_minimum(line) }
+  require cents(lines) <= limits.price.units and grams(lines) <= limits.weight.units
+  claim minimums_fit(lines.map(line => line.supply), limits)
+}
+
 // The essential minimums don't fit. `needed` is none if their total is too large to count.
 pub data Refusal { lines: List<Line>, needed: Load? }
 
@@ -113,6 +131,7 @@ fn essential_lines(supplies: [Supply]) -> List<Line> {
 pub fn Order.of_essentials(supplies: [Supply], limits: Load) -> Order {
   spec least = essential_lines(supplies)
   claim fails == (cents(least) > limits.price.units or grams(least) > limits.weight.units)
+  claim succeeds == minimums_fit(supplies, limits)
   claim if succeeds { result.limits == limits and result.lines == least }
 
   lines = essential_lines(supplies)

@@ -1,8 +1,9 @@
 // Chooses the order, by filling it several times over, and then trying exchanges on the best.
 import ./basket { Basket, Surplus, Tariff, least_gain }
+import ./demand { TooManyFailures }
 import ./forecast { Stakes }
 import ./mine { Mine }
-import ./order { Load, Order, has_same_terms }
+import ./order { Load, Order, Refusal, has_same_terms, minimums_fit }
 
 // The search can't see what happens between two checkpoints, so it wants as many as the report has.
 // But it makes many forecasts, and a large mine has to do with fewer.
@@ -108,8 +109,9 @@ fn tidy(edit basket: Basket, tariff: Tariff) {
   basket.fill(stakes, tariff)
 }
 
-// Fails if the essential minimums don't fit.
-pub fn choose_order(mine: Mine, limits: Load) -> Order {
+pub fn choose_order(mine: Mine, limits: Load) -> Order fails Refusal | TooManyFailures {
+  claim (fails Refusal { .. }) == not minimums_fit(mine.parts.map(part => part.supply), limits)
+
   // An Order keeps its own limits and minimums. This says that they're the ones that were given.
   claim if succeeds {
     result.limits == limits and result.lines.size == mine.parts.size

@@ -6,7 +6,7 @@ import ./curve
 import ./demand { TooManyFailures }
 import ./input { InputError, Sheet }
 import ./mine { Mine }
-import ./order { Load, Price, Refusal, Weight }
+import ./order { Load, Order, Price, Refusal, Weight, minimums_fit }
 import ./report
 import ./search
 
@@ -35,7 +35,54 @@ fn stop(exit_code: u8, message: Str) -> u8 {
   io.report(exit_code, "spares: {system.unquoted_line(message)}")
 }
 
+// Whether an order is for the parts in the files, and the limits on the command line. It's then
+// within those limits and meets those minimums, since every Order keeps its own.
+spec fn is_as_asked(order: Order, mine: Mine, options: Options) -> Bool {
+  order.limits == limits_of(options)
+    and order.lines.size == mine.parts.size
+    and every at, line in order.lines { line.supply == mine.parts[at].supply }
+}
+
+spec fn limits_of(options: Options) -> Load {
+  Load { price: options.budget, weight: options.weight }
+}
+
 fn main() -> u8 {
+  // The report is of the mine in the folder, and of orders that were made for it.
+  claim before report.of_plan(reported_mine, reported_curve) {
+    any cli.read<Options>(_, _, _, _, _) returned options {
+      any read_mine(folder) returned mine {
+        folder == options.folder.path()
+          and identical(reported_mine, mine)
+          and every point in reported_curve.points { is_as_asked(point.order, mine, options) }
+      }
+    }
+  }
+
+  // Apart from --help, that report is all that's ever printed.
+  claim never uses Stdout except [io.write_stdout, cli.read, cli.report]
+  claim before io.write_stdout(output) {
+    io.write_stdout never called and any report.of_plan(_, _) returned text { output == text.bytes }
+  }
+
+  // The plan is refused exactly when the minimums don't fit.
+  claim every cli.read<Options>(_, _, _, _, _) returned options {
+    every read_mine(_) returned mine {
+      (result == 1) == not minimums_fit(mine.parts.map(part => part.supply), limits_of(options))
+    }
+  }
+
+  // A mistake in the files is never planned around, and only a mistake stops a plan that fits.
+  claim if read_mine failed _ { result == 2 }
+  claim result == 1
+    or io.write_stdout called
+    or cli.read<Options> failed _
+    or read_mine failed _
+    or demand.Demand.new failed _
+
+  claim if result == 0 { io.write_stdout returned _ }
+  claim if result == 1 or result == 2 { io.write_stdout never called }
+
   options = cli.read<Options>("spares") catch e { return cli.report(e) }
   mine = read_mine(options.folder.path()) catch e {
     return match e {

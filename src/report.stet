@@ -130,6 +130,11 @@ fn warnings(mine: Mine, planned: Forecast) -> List<Text> {
 
 // Describes the order that the curve ends at.
 pub fn of_plan(mine: Mine, curve: Curve) -> Text {
+  spec placed = curve.points[curve.points.size - 1].order
+  claim before summary(shown, _, _) { shown == placed }
+  claim before order_table(_, shown, _) { shown == placed }
+  claim before curve_table(shown) { identical(shown, curve.points) }
+
   order = curve.order()
   without = Forecast(mine, full_intervals, mine.parts.map(part => Int(part.supply.on_hand)))
   planned = Forecast(mine, full_intervals, order.stock())

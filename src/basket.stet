@@ -2,7 +2,7 @@
 import graph
 import ./forecast { Forecast, Stakes }
 import ./mine { Mine }
-import ./order { Load, Order, Packs, Price, has_same_terms }
+import ./order { Load, Order, Packs, Price, has_same_terms, landed }
 import ./pipeline { Moments }
 
 // Packs that add less than a second of running time a year aren't worth shipping.
@@ -15,9 +15,25 @@ const stride_fraction = 1.0 / 16
 const near_tie = 0.05
 
 pub type Basket { pub readonly order: Order, pub readonly forecast: Forecast }
+  claim @forecast.stock.size == @order.lines.size
+  // This is about each method, since squeeze_in puts the forecast a pack ahead while it works.
+  claim every method {
+    @order.lines.size == old @order.lines.size and every part in 0..@order.lines.size {
+      if is_counted(old self, part) { is_counted(self, part) }
+    }
+  }
+
+// Whether the forecast counts just the pieces of a part that are on hand or in the order.
+spec fn is_counted(basket: Basket, part: Int) -> Bool {
+  basket.forecast.stock[part] == landed(basket.order.lines[part])
+}
 
 // `intervals` is how finely the forecast divides the year.
 pub fn Basket.new(mine: Mine, take order: Order, intervals: Int) -> Basket {
+  claim if succeeds {
+    every part in 0..result.order.lines.size { is_counted(result, part) }
+  }
+
   Basket { forecast: Forecast(mine, intervals, order.stock()), order }
 }
 

@@ -20,10 +20,10 @@ pub type Forecast {
   pub readonly demand: Demand,
   pub readonly outlooks: List<Outlook>,
   pub readonly machine_weights: List<F64>,
+  pub readonly stock: List<Int>,
   machine_counts: List<F64>,
   bottom_up: List<Size>,
   affected: Frozen<List<List<Size>>>,
-  stock: List<Int>,
 }
 
 // Each kind of machine's share in the mine's availability.
@@ -51,6 +51,8 @@ fn affected_parts(mine: Mine) -> List<List<Size>> {
 }
 
 pub fn Forecast.new(mine: Mine, intervals: Int, take stock: List<Int>) -> Forecast {
+  claim if succeeds { result.stock == old stock }
+
   var forecast = Forecast {
     demand: Demand(mine, demand.checkpoints(intervals)),
     outlooks: List.filled(mine.parts.size, Outlook {}),
@@ -67,6 +69,7 @@ pub fn Forecast.new(mine: Mine, intervals: Int, take stock: List<Int>) -> Foreca
 
 pub fn Forecast.restock(edit self, take stock: List<Int>) {
   require stock.size == @outlooks.size
+  claim @stock == old stock
 
   @stock = stock
   for at in 0..@bottom_up.size {
@@ -168,6 +171,8 @@ pub fn Forecast.hopeful_stakes(self) -> Stakes {
 
 // Changes one part's stock, and returns the outlooks that this replaced.
 pub fn Forecast.set_stock(edit self, part: Size, stock: Int) -> ignorable List<Outlook> {
+  claim @stock == (old @stock).with_item_at(part, stock)
+
   @stock[part] = stock
   var replaced = List<Outlook>()
   affected = copy @affected
@@ -182,6 +187,8 @@ pub fn Forecast.set_stock(edit self, part: Size, stock: Int) -> ignorable List<O
 // The availability that this stock of a part would add, at these stakes. It leaves the forecast as
 // it was.
 pub fn Forecast.gain_from(edit self, part: Size, stock: Int, stakes: Stakes) -> F64 {
+  claim @stock == old @stock
+
   stock_before = @stock[part]
   var before = @set_stock(part, stock), gain = 0.0
   affected = copy @affected

@@ -56,9 +56,10 @@ spec fn grams(lines: [Line]) -> Int {
   lines.sum(line => line.packs * line.supply.pack.weight.units)
 }
 
-spec fn meets_minimum(line: Line) -> Bool {
-  line.supply.on_hand + line.packs * line.supply.pack_size >= line.supply.minimum
-}
+// The pieces on hand and those that are bought.
+pub spec fn landed(line: Line) -> Int { line.supply.on_hand + line.packs * line.supply.pack_size }
+
+spec fn meets_minimum(line: Line) -> Bool { landed(line) >= line.supply.minimum }
 
 // There's a line for every part, in the order of the parts, even if none of it is bought.
 pub type Order {
@@ -140,7 +141,11 @@ pub fn Order.of_essentials(supplies: [Supply], limits: Load) -> Order {
   fail Refusal { lines, needed }
 }
 
-pub fn Order.stock(self) -> List<Int> { @lines.map(line => line.stock()) }
+pub fn Order.stock(self) -> List<Int> {
+  claim result == @lines.map(line => landed(line))
+
+  @lines.map(line => line.stock())
+}
 
 pub fn Order.set_budget(edit self, budget: Price) {
   require @total.price <= budget

@@ -5,7 +5,7 @@ import ./causes
 import ./curve { Curve, Point }
 import ./forecast { Forecast, full_intervals }
 import ./mine { Mine }
-import ./order { Kilograms, Line, Load, Money, Order, Refusal }
+import ./order { Kilograms, Line, Load, Money, Order, Refusal, landed }
 
 fn money(amount: Money) -> Text { amount.text().with_commas() }
 fn kilograms(weight: Kilograms) -> Text { weight.text().without_trailing_zeros().with_commas() }
@@ -134,6 +134,12 @@ pub fn of_plan(mine: Mine, curve: Curve) -> Text {
   claim before summary(shown, _, _) { shown == placed }
   claim before order_table(_, shown, _) { shown == placed }
   claim before curve_table(shown) { identical(shown, curve.points) }
+
+  // Both of the summary's forecasts count the stock at the mine.
+  claim before summary(_, without, planned) {
+    without.stock == mine.parts.map(part => Int(part.supply.on_hand))
+      and planned.stock == placed.lines.map(line => landed(line))
+  }
 
   order = curve.order()
   without = Forecast(mine, full_intervals, mine.parts.map(part => Int(part.supply.on_hand)))

@@ -1,3 +1,5 @@
+import random
+import ./drawn_mines { Shape, draw_mine, files_of }
 import ./samples { machines_header, mine_of, parts_header, uses_header }
 
 const pump = "Pump,1,900.50,40,2,3,14,10"
@@ -32,6 +34,19 @@ test "reads a spreadsheet's export, with its blank rows, extra columns and loose
   )
 
   expect found.machines.size == 1 and found.machines[0].parts.size == 1
+}
+
+test "a mine of any shape reads back as it was written" (shape: Shape, seed: u64) {
+  var rng = random.new(seed)
+  mine = draw_mine(shape, rng.between(1, 9), edit rng)
+  files = files_of(mine)
+  found = parse(files.machines, files.parts, files.uses)
+  expect found.machines == mine.machines and found.parts == mine.parts
+
+  expect found.bottom_up.sorted() == mine.bottom_up.sorted()
+  for at, part in found.bottom_up {
+    expect found.parts[part].subparts.all(fitting => found.bottom_up[..at].has(fitting.part))
+  }
 }
 
 fn mistake(machines: [Str], parts: [Str], uses: [Str]) -> Text {

@@ -1,3 +1,6 @@
+import random
+import ./drawn_mines { Shape, draw_mine }
+import ./plain_forecast { PlainForecast }
 import ./samples { mine_of }
 import ./simulated_year { simulated_availabilities }
 
@@ -51,6 +54,34 @@ test "the forecast agrees with a simulation of the mine" {
   forecast = Forecast(nested_mine(), 96, stock).machine_availabilities()
   simulated = simulated_availabilities(nested_mine(), stock, 4000)
   for kind in 0..2 { expect (forecast[kind] - simulated[kind]).abs() < 0.02 }
+}
+
+test "on mines of every shape, the forecast is what plain sums give" {
+  shape = each(Shape.all)
+  var rng = random.new(each(1..=20))
+  mine = draw_mine(shape, rng.between(2, 6), edit rng)
+  stock = mine.parts.map(_ => rng.below(5))
+  forecast = Forecast(mine, 12, stock)
+  plain = PlainForecast(mine, stock)
+  losses = forecast.machine_losses()
+  var running = 0.0
+  for at, checkpoint in forecast.demand.checkpoints {
+    for part, outlook in forecast.outlooks {
+      expect (outlook.shortages[at].mean - plain.shortage(part, checkpoint.day)).abs() < 1e-7
+    }
+
+    for kind, machine in mine.machines {
+      chance = plain.chance_running(kind, checkpoint.day)
+      expect ((-losses[kind][at]).exp() - chance).abs() < 1e-7
+      running += checkpoint.weight * chance * F64(machine.count) * machine.importance
+    }
+  }
+
+  all = mine.machines.sum(machine => F64(machine.count) * machine.importance)
+  expect (forecast.availability() - running / all).abs() < 1e-7
+  for part, need in forecast.demand.parts {
+    expect (need.failures - plain.failures(part)).abs() < 1e-7
+  }
 }
 
 type Small = Int where 0 <= it <= 3

@@ -1,7 +1,11 @@
 # Notes
 
 ## Open questions about the spec
-None.
+- How accurate must the forecast be? It divides a part's shortage by who is calling for the part now.
+  If the part is unstocked, and shared with a slow repair that only begins to call for it months into
+  the year, a machine's figure can be out by several points (README.md has a case). Dividing it by who
+  called while the shortage built up would mend that, but would slow the search and move the example's
+  figures, which earlier tickets quote. So it has been left as it is.
 
 ## Rules that must always hold
 1. The order and every point of the curve never cost more than the budget, or weigh more than the

@@ -78,6 +78,11 @@ are calculated through the year by Sherbrooke's VARI-METRIC approximation. It as
 come at random at a steady rate, even while a machine is down, that the workshop has no queue, and
 that no part is taken from another machine or from scrap.
 
+A part's shortage is divided among its users by who is calling for it at the time. That's **too
+hopeful for a machine that shares an unstocked part with slow repairs,** which begin to call for it
+later in the year. Say that a truck needs one seal a year, and 60-day pump repairs need four. With no
+seals, the truck is forecast at 70% and is really available for 63%. With two, both figures are 88%.
+
 The search starts from the essential minimums, adds the packs that buy the most availability for
 their money and weight, and then tries exchanges.
 

@@ -52,7 +52,8 @@ fn Running.add(edit self, other: Running) {
 }
 
 // A kind of machine that needs a part, and its share of the calls for that part at each checkpoint.
-// Calls are served in turn, so that's also its share of a shortage.
+// Calls are served in turn, so that's also its share of a shortage, unless the shortage goes back
+// to before some of the callers began.
 pub data User { machine: Size, shares: List<F64> }
 
 // A subpart that an assembly's repairs can wait on, and the assembly's share of the calls for it.

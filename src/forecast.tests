@@ -2,7 +2,7 @@ import random
 import ./drawn_mines { Shape, draw_mine }
 import ./plain_forecast { PlainForecast }
 import ./samples { mine_of }
-import ./simulated_year { simulated_availabilities }
+import ./simulated_year { simulate_years }
 
 fn is_close(a: F64, b: F64) -> Bool { (a - b).abs() < 0.0002 }
 
@@ -52,8 +52,58 @@ test "the forecast agrees with a simulation of the mine" {
   stock: List<Int> =
     each([0, 0, 0, 0], [2, 2, 0, 9], [2, 2, 3, 2], [2, 2, 6, 4], [3, 4, 8, 5], [1, 1, 20, 20])
   forecast = Forecast(nested_mine(), 96, stock).machine_availabilities()
-  simulated = simulated_availabilities(nested_mine(), stock, 4000)
+  simulated = simulate_years(nested_mine(), stock, 4000).availabilities
   for kind in 0..2 { expect (forecast[kind] - simulated[kind]).abs() < 0.02 }
+}
+
+fn has_shared_part(mine: Mine) -> Bool {
+  fittings =
+    mine.machines.flat_map(machine => machine.parts) + mine.parts.flat_map(part => part.subparts)
+  fittings.size > mine.parts.size
+}
+
+test "on mines of every shape, the forecast agrees with a simulation" {
+  set_time_limit(120s)
+  shape = each(Shape.all)
+  var rng = random.new(u64(Int(shape))), gaps = List<F64>()
+  for _ in 0..15 {
+    mine = draw_mine(shape, rng.between(2, 5), edit rng)
+
+    // From no spares up to a year's failures, so that repairs often wait.
+    failures = Demand(mine, []).parts.map(need => need.failures.ceil().to_int_clamped(0, 100))
+    stock = failures.map(count => rng.between(0, count))
+    forecast = Forecast(mine, full_intervals, stock)
+    simulated = simulate_years(mine, stock, 60_000)
+
+    // Chance alone moves the simulation's availability by about 0.001. The method adds an error of
+    // its own when it divides a shortage among those who share a part, as the next test shows.
+    (slack, shortage_slack) = if has_shared_part(mine) { (0.025, 0.05) } else { (0.005, 0.02) }
+    for part, shortage in simulated.shortages {
+      expect (forecast.average_shortage(part) - shortage).abs() < shortage_slack * max(1, shortage)
+    }
+
+    for kind, availability in forecast.machine_availabilities() {
+      gaps.push((availability - simulated.availabilities[kind]).abs())
+      expect gaps[gaps.size - 1] < slack
+    }
+  }
+
+  expect gaps.sum() / F64(gaps.size) < 0.002
+}
+
+// README.md quotes these figures. A shortage is divided by who is calling for the part now, but
+// with no stock, the truck's calls have been piling up for two months longer than the workshop's.
+test "the forecast is too hopeful for a machine that shares an unstocked part with slow repairs" {
+  mine = mine_of(
+    ["Truck,1,", "Mill,1,"],
+    ["Pump,1,1,1,,,60,", "Seal,1,1,1,,,,"],
+    ["Truck,Seal,1,1", "Mill,Pump,1,0", "Pump,Seal,1,4"],
+  )
+
+  (seals, forecast, simulated) = each((0, 70, 63), (2, 88, 88))
+  stock: List<Int> = [2, seals]
+  expect (100 * Forecast(mine, 96, stock).machine_availabilities()[0]).round() == F64(forecast)
+  expect (100 * simulate_years(mine, stock, 20_000).availabilities[0]).round() == F64(simulated)
 }
 
 test "on mines of every shape, the forecast is what plain sums give" {

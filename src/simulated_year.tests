@@ -53,24 +53,29 @@ fn start_repairs(mine: Mine, edit calls: List<List<Call>>, edit rng: Rng) {
   }
 }
 
-// Serves the calls in turn, and returns the spans for which each machine waits.
-fn serve(
-  mine: Mine,
-  stock: [Int],
-  units: Size,
-  take calls: List<List<Call>>,
-) -> List<List<(F64, F64)>> {
-  var waits = List.filled(units, List<(F64, F64)>())
+data Waits {
+  spans: List<List<(F64, F64)>>,  // for which each machine waits
+  days: List<F64>,  // that all the calls for each part wait, whether of machines or of repairs
+}
+
+// Serves the calls in turn.
+fn serve(mine: Mine, stock: [Int], units: Size, take calls: List<List<Call>>) -> Waits {
+  var waits = Waits {
+    spans: List.filled(units, List<(F64, F64)>()),
+    days: mine.parts.map(_ => 0.0),
+  }
+
   for part in mine.bottom_up {
     own = copy calls[part]
     shelved =
       List.filled(stock[part], 0.0) + own.filter_map(call => call.back_on).sorted_by(day => day)
     for at, call in own {
       served = max(call.day, shelved.get(at) else F64.infinity())
+      waits.days[part] += min(served, 365) - min(call.day, 365)
       if call.repair_of is some((assembly, index)) {
         calls[assembly][index].back_on = served
       } else {
-        waits[call.unit].push((call.day, min(served, 365)))
+        waits.spans[call.unit].push((call.day, min(served, 365)))
       }
     }
   }
@@ -88,9 +93,15 @@ fn days_covered(spans: [(F64, F64)]) -> F64 {
   total
 }
 
-// The availability of each kind of machine, averaged over many years.
-pub fn simulated_availabilities(mine: Mine, stock: [Int], years: Int) -> List<F64> {
-  var rng = random.new(1), available = List.filled(mine.machines.size, 1.0)
+// Averages over many years.
+pub data Simulated {
+  availabilities: List<F64>,  // of each kind of machine
+  shortages: List<F64>,       // of each part, on an average day
+}
+
+pub fn simulate_years(mine: Mine, stock: [Int], years: Int) -> Simulated {
+  var rng = random.new(1), availabilities = List.filled(mine.machines.size, 1.0)
+  var shortages = List.filled(mine.parts.size, 0.0)
   var kinds = List<Size>()
   for kind, machine in mine.machines { kinds.grow_by(machine.count, kind) }
   for _ in 0..years {
@@ -102,11 +113,13 @@ pub fn simulated_availabilities(mine: Mine, stock: [Int], years: Int) -> List<F6
     }
 
     start_repairs(mine, edit calls, edit rng)
-    for unit, spans in serve(mine, stock, kinds.size, calls) {
+    waits = serve(mine, stock, kinds.size, calls)
+    for part, days in waits.days { shortages[part] += days / F64(365 * years) }
+    for unit, spans in waits.spans {
       count = mine.machines[kinds[unit]].count
-      available[kinds[unit]] -= days_covered(spans) / F64(365 * years * count)
+      availabilities[kinds[unit]] -= days_covered(spans) / F64(365 * years * count)
     }
   }
 
-  available
+  Simulated { availabilities, shortages }
 }

@@ -83,6 +83,36 @@ pub fn draw_mine(shape: Shape, part_count: Size, edit rng: Rng) -> Mine {
   Mine { machines, parts, bottom_up: top_down.reversed() }
 }
 
+// The packs that a part lacks, found by counting up.
+pub fn packs_needed(supply: Supply) -> Int {
+  var packs = 0
+  while supply.on_hand + packs * supply.pack_size < supply.minimum { packs += 1 }
+  packs
+}
+
+pub fn load_of(mine: Mine, packs: [Int]) -> Load {
+  var load = Load { price: 0, weight: 0 }
+  for at, part in mine.parts {
+    load.price += part.supply.pack.price * packs[at]
+    load.weight += part.supply.pack.weight * packs[at]
+  }
+
+  load
+}
+
+pub fn essential_load(mine: Mine) -> Load {
+  load_of(mine, mine.parts.map(part => packs_needed(part.supply)))
+}
+
+// Enough for the minimums and a few packs more.
+pub fn draw_limits(mine: Mine, edit rng: Rng) -> Load {
+  needed = essential_load(mine)
+  Load {
+    price: needed.price + Money.units(rng.between(4000, 20_000)),
+    weight: needed.weight + Kilograms.units(rng.between(40_000, 200_000)),
+  }
+}
+
 pub data Files { machines: Text, parts: Text, uses: Text }
 
 fn blank_if_zero(pieces: Int) -> Text {

@@ -152,3 +152,30 @@ test "changing one part's stock gives the same forecast as starting afresh" (
 
   expect forecast.outlooks == Forecast(nested_mine(), 4, stock).outlooks
 }
+
+// The search and its comparison with every possible order both rely on this.
+test "on mines of every shape, a changed stock is forecast and valued as a fresh one is" (
+  shape: Shape,
+  seed: u64,
+) {
+  var rng = random.new(seed)
+  mine = draw_mine(shape, 6, edit rng)
+  var stock = List.filled(6, 0)
+  var forecast = Forecast(mine, 4, stock)
+  stakes = forecast.present_stakes()
+  for _ in 0..5 {
+    part = rng.below(6)
+    stock[part] = rng.below(5)
+    fresh = Forecast(mine, 4, stock)
+    var gain = 0.0
+    for kind, before in forecast.machine_losses() {
+      for at, after in fresh.machine_losses()[kind] {
+        gain += stakes.by_machine[kind][at] * (before[at] - after)
+      }
+    }
+
+    expect (forecast.gain_from(part, stock[part], stakes) - gain).abs() < 1e-9
+    forecast.set_stock(part, stock[part])
+    expect forecast.outlooks == fresh.outlooks
+  }
+}

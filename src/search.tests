@@ -1,4 +1,5 @@
 import random { Rng }
+import ./drawn_mines { Shape, draw_mine, draw_limits }
 import ./forecast { Forecast }
 import ./order { Kilograms, Money, Price, Weight }
 import ./samples { example_mine, mine_of }
@@ -126,19 +127,37 @@ fn best_possible(
   best
 }
 
+// How much more availability the best order gives than the search's.
+fn gap_to_best(mine: Mine, limits: Load) -> F64 {
+  var forecast = Forecast(mine, intervals_for(mine), choose_order(mine, limits).stock())
+  found = forecast.availability()
+  best_possible(mine, edit forecast, 0, limits.price, limits.weight) - found
+}
+
 test "on small mines, the order is the best one or close to it" {
   set_time_limit(120s)
   var rng = random.new(1), gaps = List<F64>()
   for _ in 0..200 {
     mine = random_mine(edit rng)
     limits = Load { price: Money(rng.between(120, 250)), weight: Kilograms(rng.between(120, 250)) }
-    var forecast = Forecast(mine, intervals_for(mine), choose_order(mine, limits).stock())
-    found = forecast.availability()
-    gaps.push(best_possible(mine, edit forecast, 0, limits.price, limits.weight) - found)
+    gaps.push(gap_to_best(mine, limits))
   }
 
   expect gaps.all(gap => 0 <= gap < 0.01)
   expect gaps.count(gap => gap > 1e-6) <= 5
+}
+
+test "on small mines of every shape, the order is the best one or close to it" {
+  set_time_limit(120s)
+  shape = each(Shape.all)
+  var rng = random.new(u64(Int(shape))), gaps = List<F64>()
+  for _ in 0..100 {
+    mine = draw_mine(shape, rng.between(3, 6), edit rng)
+    gaps.push(gap_to_best(mine, draw_limits(mine, edit rng)))
+  }
+
+  expect gaps.all(gap => 0 <= gap < 0.005)
+  expect gaps.count(gap => gap > 1e-6) <= 2
 }
 
 test "money that's left over isn't spent on a machine that has stopped for good" {

@@ -1,5 +1,5 @@
 import random { Rng }
-import ./drawn_mines { Shape, draw_mine, draw_limits }
+import ./drawn_mines { Shape, draw_mine, draw_limits, load_of }
 import ./forecast { Forecast }
 import ./order { Kilograms, Money, Price, Weight }
 import ./samples { example_mine, mine_of }
@@ -33,6 +33,49 @@ test "each piece at the mine is one less to buy" {
   })
 
   expect bought[0] > 3 and bought[1] == bought[0] - 3 and bought[2] == 0
+}
+
+test "packs at the mine do what bought ones would, and the rest of the order is the same" {
+  set_time_limit(120s)
+  shape = each(Shape.all)
+  var rng = random.new(u64(Int(shape)))
+  for _ in 0..20 {
+    mine = draw_mine(shape, rng.between(3, 7), edit rng)
+    limits = draw_limits(mine, edit rng)
+
+    // One mine has some more packs of each part. The other is made to buy them, and given the
+    // means.
+    extra = mine.parts.map(_ => rng.below(3))
+    var stocked = copy mine, buying = copy mine
+    for at, part in mine.parts {
+      stocked.parts[at].supply.on_hand += extra[at] * part.supply.pack_size
+      buying.parts[at].supply.minimum = max(part.supply.minimum, stocked.parts[at].supply.on_hand)
+    }
+
+    means = load_of(mine, extra)
+    with_stock = packs_for(stocked, limits.price, limits.weight)
+    expect packs_for(buying, limits.price + means.price, limits.weight + means.weight)
+      == List.filled_by(extra.size, at => with_stock[at] + extra[at])
+  }
+}
+
+test "nothing is spent on a part that the mine has plenty of, wherever it's fitted" {
+  set_time_limit(120s)
+  shape = each(Shape.all)
+  var rng = random.new(u64(Int(shape)))
+  mine = draw_mine(shape, 5, edit rng)
+  for part in 0..mine.parts.size {
+    var stocked = copy mine
+    stocked.parts[part].supply.on_hand = 1000
+    expect packs_for(stocked, 100_000, 100_000)[part] == 0
+
+    // It would be bought otherwise, unless it's only a subpart, which spare assemblies can stand in
+    // for.
+    stocked.parts[part].supply.on_hand = 0
+    is_in_a_machine =
+      mine.machines.any(machine => machine.parts.any(fitting => fitting.part == part))
+    expect packs_for(stocked, 100_000, 100_000)[part] > 0 or not is_in_a_machine
+  }
 }
 
 test "cheap seals are bought for repairs that would wait on them, in place of a dear pump" {

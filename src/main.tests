@@ -1,5 +1,8 @@
 // These tests run the real main on a simulated machine.
+import random
 import server/scenarios { CommandResult, run_command, write_file }
+import ./audit { audit_refusal, audit_report }
+import ./drawn_mines { Shape, draw_limits, draw_mine, essential_load, files_of }
 import ./samples { machines_header, parts_header, uses_header }
 
 const machines = machines_header + "Truck,2,\n"
@@ -133,6 +136,57 @@ test "refuses a plan whose essential minimums don't fit, and prints no order" wi
   stderr = "spares: the plan is refused: the essential minimums {reason}\n{listing}"
   with_mine(() => {
     expect run_command("mine {limits}") == CommandResult { exit_code: 1, stderr }
+  })
+}
+
+fn write_mine(mine: Mine) {
+  files = files_of(mine)
+  write_file("mine/machines.csv", files.machines)
+  write_file("mine/parts.csv", files.parts)
+  write_file("mine/uses.csv", files.uses)
+}
+
+fn run_with(limits: Load) -> CommandResult {
+  run_command("mine --budget {limits.price} --weight {limits.weight}")
+}
+
+test "every figure in the report of a drawn mine adds up" with scenarios {
+  set_time_limit(120s)
+  shape = each(Shape.all)
+  var rng = random.new(u64(Int(shape)))
+  with_mine(() => {
+    for _ in 0..15 {
+      mine = draw_mine(shape, rng.between(3, 7), edit rng)
+      limits = draw_limits(mine, edit rng)
+      write_mine(mine)
+      result = run_with(limits)
+      expect result.exit_code == 0 and result.stderr == ""
+      audit_report(mine, limits, result.stdout)
+      expect run_with(limits) == result
+    }
+  })
+}
+
+test "a drawn mine's minimums may use the last cent and the last gram, but no more" with scenarios {
+  set_time_limit(120s)
+  shape = each(Shape.all)
+  var rng = random.new(u64(Int(shape)))
+  with_mine(() => {
+    for _ in 0..3 {
+      var mine = draw_mine(shape, 5, edit rng)
+      mine.parts[rng.below(5)].supply.minimum = 8
+      write_mine(mine)
+      needed = essential_load(mine)
+      audit_report(mine, needed, run_with(needed).stdout)
+      for limits in [
+        Load { ..needed, price: needed.price - 0.01 },
+        Load { ..needed, weight: needed.weight - 0.001 },
+      ] {
+        result = run_with(limits)
+        expect result.exit_code == 1 and result.stdout == ""
+        audit_refusal(mine, limits, result.stderr)
+      }
+    }
   })
 }
 

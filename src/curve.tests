@@ -1,3 +1,5 @@
+import random
+import ./drawn_mines { Shape, draw_limits, draw_mine }
 import ./samples { example_mine, mine_of }
 
 test "the curve rises from the essentials to the order, close to what each budget would buy" {
@@ -33,4 +35,21 @@ test "the example's curve leaves out 266,160.00, which buys less than 224,590.00
   points = up_to(mine, search.choose_order(mine, Load { price: 300_000, weight: 12_000 })).points
   prices = points.map(point => point.order.total.price)
   expect prices.size == 10 and prices.last_items(3) == [212_860, 224_590, 293_040]
+}
+
+fn forecast_for(mine: Mine, order: Order) -> F64 {
+  Forecast(mine, full_intervals, order.stock()).availability()
+}
+
+test "each point's figure is its own order's forecast, and the last is as good as the search's" {
+  set_time_limit(120s)
+  shape = each(Shape.all)
+  var rng = random.new(u64(Int(shape)))
+  for _ in 0..10 {
+    mine = draw_mine(shape, rng.between(3, 7), edit rng)
+    searched = search.choose_order(mine, draw_limits(mine, edit rng))
+    curve = up_to(mine, searched)
+    for point in curve.points { expect point.availability == forecast_for(mine, point.order) }
+    expect forecast_for(mine, curve.order()) >= forecast_for(mine, searched)
+  }
 }

@@ -51,3 +51,11 @@ test "more failures than can be calculated are refused" {
   mine = mine_of(["Truck,2,"], ["Bolt,1,1,1,,,,"], ["Truck,Bolt,1,{each("6e8", "1e308")}"])
   expect on_day(mine, 1) fails TooManyFailures { part: "Bolt" }
 }
+
+test "the limit is a billion failures a year" {
+  mine = mine_of(["Truck,1,"], ["Bolt,1,1,1,,,,"], ["Truck,Bolt,1,1000000000"])
+  expect on_day(mine, 1)[0].failures == 1e9
+
+  beyond = mine_of(["Truck,1,"], ["Bolt,1,1,1,,,,"], ["Truck,Bolt,1,1000000001"])
+  expect on_day(beyond, 1) fails TooManyFailures { part: "Bolt" }
+}

@@ -75,9 +75,13 @@ test "a cell that's out of range is refused with its line and column" {
     ("Pump,1,1,-1,,,,", "pack_kg"),
     ("Pump,1,1,1,-1,,,", "on_hand"),
     ("Pump,1,1,1,,yes,,", "essential_minimum"),
+    ("Pump,1,1,1,,-1,,", "essential_minimum"),
+    ("Pump,1,1,1,,1000000000000001,,", "essential_minimum"),
+    ("Pump,1,1,1,,,-1,", "repair_days"),
     ("Pump,1,1,1,,,nan,", "repair_days"),
     ("Pump,1,1,1,,,inf,", "repair_days"),
     ("Pump,1,1,1,,,5,101", "scrap_percent"),
+    ("Pump,1,1,1,,,5,-1", "scrap_percent"),
   )
 
   message = mistake(["Truck,1,"], [seal, row], [])
@@ -86,13 +90,41 @@ test "a cell that's out of range is refused with its line and column" {
     and message.contains(column)
 }
 
+test "a use that's out of range is refused with its line and column" {
+  (row, column) = each(
+    ("Truck,Pump,0,1", "quantity"),
+    ("Truck,Pump,1.5,1", "quantity"),
+    ("Truck,Pump,,1", "quantity"),
+    ("Truck,Pump,1,-0.1", "failures_per_year"),
+    ("Truck,Pump,1,nan", "failures_per_year"),
+    ("Truck,Pump,1,inf", "failures_per_year"),
+    ("Truck,Pump,1,", "failures_per_year"),
+  )
+
+  message = mistake(["Truck,1,"], [pump], [row])
+  expect message.starts_with("uses.csv") and message.contains("line 2") and message.contains(column)
+}
+
+test "a column that's there twice is refused, since either could be the one that's meant" {
+  parts = parts_header.trim_end() + ",On_Hand\n{pump},50"
+  expect parse(machines_header + "Truck,1,", parts, uses_header) fails InputError {
+    sheet: :parts,
+    message: "two columns have the same name, on line 1",
+  }
+}
+
+test "a comma in a number is refused, and doesn't shift the cells after it" {
+  expect mistake(["Truck,1,"], ["Pump,1,1,200,40,2,3,14,10"], [])
+    == "parts.csv: a row has a different number of cells than the header, on line 2"
+}
+
 test "machines and parts are checked" {
   expect mistake([], [], []) == "machines.csv: no machine is listed"
   expect mistake(["Truck,0,"], [], []) == "machines.csv: count: must be at least 1, on line 2"
-  expect mistake(["Truck,1,0"], [], []).contains("must be a number above 0")
+  expect mistake(["Truck,1,{each("0", "inf")}"], [], []).contains("must be a number above 0")
   expect mistake(["Truck,1"], [], []).contains("line 2")
   expect mistake(["pump,1,"], [pump], []) == `parts.csv: line 2: the name "Pump" is already taken`
-  expect mistake(["Truck,1,"], ["Pump,1,1,1,,,,20"], [])
+  expect mistake(["Truck,1,"], ["Pump,1,1,1,,,,{each("20", "99.9")}"], [])
     == "parts.csv: line 2: scrap_percent is below 100, so repair_days is needed"
 }
 

@@ -139,6 +139,16 @@ test "refuses a plan whose essential minimums don't fit, and prints no order" wi
   })
 }
 
+test "minimums that are too large to add up are refused" with scenarios {
+  with_mine(() => {
+    write_file("mine/parts.csv", parts + "Bolt,1,1000000,0,,1000000000000000,,")
+    expect run_command("mine --budget 1500 --weight 100") == CommandResult {
+      exit_code: 1,
+      stderr: "spares: the plan is refused: the essential minimums cost or weigh too much to count\n",
+    }
+  })
+}
+
 fn write_mine(mine: Mine) {
   files = files_of(mine)
   write_file("mine/machines.csv", files.machines)

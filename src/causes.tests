@@ -1,4 +1,5 @@
 import random
+import ./drawn_mines { Shape, draw_mine }
 import ./samples { example_mine, mine_of }
 
 test "the blame goes to the seal when pumps wait for it, and to the workshop when they don't" {
@@ -26,4 +27,17 @@ test "the causes add up to the downtime, whatever the stock" (seed: u64) {
   causes = of(mine, forecast)
   expect (causes.sum(cause => cause.lost) + forecast.availability() - 1).abs() < 1e-9
   expect causes.is_sorted_by(cause => -cause.lost)
+}
+
+test "a part that's never short gets no blame, and the rest make up the downtime" (
+  shape: Shape,
+  seed: u64,
+) {
+  var rng = random.new(seed)
+  mine = draw_mine(shape, 6, edit rng)
+  stock = mine.parts.map(_ => if rng.chance(0.3) { 1000 } else { rng.below(3) })
+  forecast = Forecast(mine, 12, stock)
+  causes = of(mine, forecast)
+  expect causes.all(cause => stock[cause.part] < 1000 or cause.lost < 1e-9)
+  expect (causes.sum(cause => cause.lost) + forecast.availability() - 1).abs() < 1e-9
 }

@@ -105,3 +105,33 @@ test "the whole report describes the curve's last point, against the limits that
     ]
   }
 }
+
+// The cells of the table of causes, for a mine with this stock.
+fn cause_rows(mine: Mine, stock: [Int]) -> List<List<Text>> {
+  table = cause_table(mine, Forecast(mine, full_intervals, stock))
+  table.lines()[1..].map(line => {
+    line.split_text("  ").filter(cell => not cell.is_blank()).map(cell => Text(cell.trim()))
+  })
+}
+
+test "a cause names the machine or the repair that loses the most by it" {
+  (mill, pump, held_up) = each(("2", "0.1", "Mill"), ("0.1", "2", "repairs of Pump"))
+  mine = mine_of(
+    ["Truck,1,", "Mill,1,", "Drill,1,"],
+    ["Seal,1,1,1,,,,", "Pump,1,1,1,,,0,"],
+    ["Truck,Seal,1,0.5", "Mill,Seal,1,{mill}", "Drill,Pump,1,0", "Pump,Seal,1,{pump}"],
+  )
+
+  expect cause_rows(mine, [0, 0]).map(row => copy row[..3]) == [["Seal", "used up", held_up]]
+}
+
+test "a cause is left out only if it would print as 0.00%" {
+  // A part with no spares costs half its failure rate.
+  mine = mine_of(
+    ["Truck,1,"],
+    ["Lamp,1,1,1,,,,", "Belt,1,1,1,,,,"],
+    ["Truck,Lamp,1,0.000099", "Truck,Belt,1,0.000101"],
+  )
+
+  expect cause_rows(mine, [0, 0]) == [["Belt", "used up", "Truck", "0.000", "0.01%"]]
+}

@@ -81,6 +81,7 @@ pub fn up_to(mine: Mine, order: Order) -> Curve fails TooManyFailures {
   }
 
   essentials = Order.of_essentials(order.lines.map(line => line.supply), order.limits) catch _ {
+    // The order itself meets the minimums within its limits, so this is never reached.
     prove false by { minimums_fit_if_any_order_does(order.lines, order.limits) }
     panic("an order covers its essentials")
   }
@@ -90,6 +91,13 @@ pub fn up_to(mine: Mine, order: Order) -> Curve fails TooManyFailures {
   var basket = Basket(mine, order, search.intervals_for(mine))
   for step in reverse 0..steps {
     invariant has_same_terms(basket.order, order)
+    invariant every point in points { has_same_terms(point.order, order) }
+
+    // Each point is cheaper than the one before, and the basket holds the last.
+    invariant points.size > 0 and points[points.size - 1].order.total == basket.order.total
+    invariant every at in 1..points.size {
+      points[at].order.total.price < points[at - 1].order.total.price
+    }
 
     extra = (order.total.price - essentials.total.price).mul_div(step, steps, :down)
       else panic("a share is no more than the whole")

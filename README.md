@@ -94,25 +94,47 @@ It takes under a second for the example, about 12 s for 2,000 parts and 45 s for
 if one assembly has hundreds of direct subparts: 20 s for 400, and three minutes for 2,000.
 
 ## What's proved, and what's only tested
-Proved, of the search's order and of every point of the curve, for the parts and limits that the
-search is given:
+The proofs start from the limits and the mine as they were read, and stop where the orders are handed
+to the code that lays out the tables. They cover the runs that don't crash.
+
+Proved, of the order and of every point of the curve, for the budget and allowance on the command line
+and the parts that were read:
 - It never exceeds the budget or the weight allowance, and its totals are the exact sums of its packs.
 - It consists of whole packs, and never a negative number of them.
 - Every essential part reaches its minimum, counting the stock on hand.
 
+Proved of the command:
+- Once the files are read, it exits with 1 exactly when the packs that the essential parts lack don't
+  fit. No other order that meets the minimums would fit then either.
+- A plan that fits gets its report, unless the forecast finds that a part fails too often to calculate.
+- If reading the files finds a mistake, it exits with 2. No report is printed with an exit of 1 or 2.
+- Apart from the help, standard output gets only the report, once. A plan ends with 0 only if the
+  report was written.
+
 Proved of the curve: each point costs more than the one before, and has a higher availability figure.
-A point that was tried is left out only if a cheaper one has as high a figure.
+A point that was tried is left out only if a cheaper one has as high a figure. The report's summary and
+its table of the order are given the curve's last point.
 
-Also proved, of the search's first step: it buys the fewest packs that bring the stock on hand up to
-each minimum, and it refuses the plan exactly when those packs don't fit.
+Proved of the stock at the mine: the search starts from the fewest packs that bring it up to each
+minimum. The search's forecast starts with each part's pieces on hand plus those ordered, and every step
+that adds or removes packs keeps it so. The summary's two forecasts count the pieces on hand too.
 
-Only tested:
-- Reading the files and the command line, printing the report, and that the program doesn't crash.
-- That stock on hand also reduces the purchases beyond the minimums.
-- The forecast. It's compared with plain sums, and is within 2 points of a simulation of a mine with
-  three levels of parts, under the assumptions above.
-- How good the order is. On 200 small mines it's compared with every possible order. It's the best
-  one in at least 195, and within 1 point of it in all.
-- That the report describes the curve's last point, and that a point's figure is its order's forecast.
-- Which points are tried for the curve, and how good they are.
+Checked at run time: that an order which is cut back for the curve gets down to its lower budget. If it
+didn't, the program would crash, and print no order.
+
+Only tested. The drawn mines have six shapes, from no assemblies to parts that are nested in a
+chain or shared at several levels. They have up to three kinds of machine, repairs, stock and minimums.
+- Reading the files and the command line, and which mistakes are found in them.
+- That the program doesn't crash, and gives the same report each time.
+- The printed text. For 90 drawn mines, the order's cells, the totals and the availabilities are worked
+  out afresh from the printed packs. Refusals are tried a cent and a gram short of the minimums.
+- That stock on hand reduces the purchases beyond the minimums. On 120 drawn mines, packs on hand lead
+  to the same order as packs that had to be bought, less those packs.
+- The forecast, under the assumptions above. On 120 drawn mines it matches a plain version of the same
+  method to seven places. On 90, it's compared with a simulation of each failure and repair. Each
+  machine is within half a point if the mine has no shared part, and within 2.5 points otherwise, and
+  the average gap is under 0.2. Other mines can be further out, as the truck's seals show above.
+- How good the order is. On 800 small mines it's compared with every possible order. It's the best
+  one in at least 783, and within 1 point of it in all.
+- That a point's figure is its order's forecast, which points are tried, and how good they are.
 - The causes of downtime.

@@ -246,3 +246,16 @@ test "a subpart gets another look once its assembly is stocked" {
   chosen = packs_for(mine, 2_500_000, 0)
   expect Forecast(mine, 96, chosen).availability() > 0.999
 }
+
+test "two supplies that can't last the year are bought to run out together" {
+  mine = mine_of(
+    ["Mill,1,"],
+    ["Ball,1,1,0,,,,", "Bit,1,50,0,,,,"],
+    ["Mill,Ball,1,500000", "Mill,Bit,1,10000"],
+  )
+
+  // A year of both costs a million.
+  (budget, share_of_year) = each((300_000, 0.3), (550_000, 0.55))
+  chosen = packs_for(mine, Money(budget), 0)
+  expect Forecast(mine, 96, chosen).availability() > share_of_year - 0.015
+}

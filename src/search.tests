@@ -1,6 +1,7 @@
 import random { Rng }
 import ./drawn_mines { Shape, draw_mine, draw_limits, load_of }
 import ./forecast { Forecast }
+import ./hand_order { best_by_hand, draw_hungry_mine, draw_short_limits }
 import ./order { Kilograms, Money, Price, Weight }
 import ./samples { example_mine, mine_of }
 
@@ -258,4 +259,16 @@ test "two supplies that can't last the year are bought to run out together" {
   (budget, share_of_year) = each((300_000, 0.3), (550_000, 0.55))
   chosen = packs_for(mine, Money(budget), 0)
   expect Forecast(mine, 96, chosen).availability() > share_of_year - 0.015
+}
+
+test "on mines that can't afford a year's supplies, the order is about as good as a planner's" {
+  set_time_limit(120s)
+  shape = each(Shape.all)
+  var rng = random.new(u64(Int(shape)))
+  for _ in 0..8 {
+    mine = draw_hungry_mine(shape, edit rng)
+    limits = draw_short_limits(mine, edit rng)
+    found = Forecast(mine, 96, choose_order(mine, limits).stock()).availability()
+    expect found > best_by_hand(mine, limits) - 0.02
+  }
 }

@@ -7,7 +7,7 @@
 import math { pi }
 import ./mine { Fitting, Mine, Part }
 
-const days_in_year = 365
+pub const days_in_year = 365
 
 // Beyond this, floats are too coarse for the odds of a shortage.
 const max_failures_per_year = 1e9

@@ -169,6 +169,25 @@ pub fn Forecast.hopeful_stakes(self) -> Stakes {
   @stakes_by((machine, at) => (-min(losses[machine][at], losses[machine][max(at - 1, 0)])).exp())
 }
 
+// The stakes if each kind of machine were kept running for its first `runs` checkpoints.
+pub fn Forecast.stakes_if_running(self, runs: [Int]) -> Stakes {
+  losses = @machine_losses()
+  @stakes_by((machine, at) => if at < runs[machine] { 1 } else { (-losses[machine][at]).exp() })
+}
+
+// With this loss, a machine has one chance in twenty of running.
+const stopped_loss = 3.0
+
+// The availability that's lost at times when machines are all but sure to be down. The present
+// stakes are blind to it.
+pub fn Forecast.stopped_share(self) -> F64 {
+  stopped = @machine_losses().map(losses => {
+    @yearly_average(at => if losses[at] > stopped_loss { 1 } else { 0 })
+  })
+
+  math.dot(@machine_weights, stopped)
+}
+
 // Changes one part's stock, and returns the outlooks that this replaced.
 pub fn Forecast.set_stock(edit self, part: Size, stock: Int) -> ignorable List<Outlook> {
   claim @stock == (old @stock).with_item_at(part, stock)

@@ -4,6 +4,7 @@ import ./demand { TooManyFailures }
 import ./forecast { Stakes }
 import ./mine { Mine }
 import ./order { Load, Order, Refusal, has_same_terms, minimums_fit }
+import ./rationing { Rationing }
 
 // The search can't see what happens between two checkpoints, so it wants as many as the report has.
 // But it makes many forecasts, and a large mine has to do with fewer.
@@ -28,10 +29,11 @@ fn Attempt.new(start: Basket, stakes: Stakes, money_share: F64) -> Attempt {
 // What a pack is worth depends on the rest of the order in two ways: whether money or weight will
 // run out first, and which machines will be running otherwise. So each round takes its guess at
 // both from the best order so far.
-fn best_fill(start: Basket) -> Attempt {
+fn balanced(start: Basket, take first: Attempt) -> Attempt {
+  proved require has_same_terms(first.basket.order, start.order)
   claim has_same_terms(result.basket.order, start.order)
 
-  var best = Attempt(start, start.forecast.full_stakes(), 0.5)
+  var best = first
   for step in balance_steps {
     stakes = best.basket.forecast.present_stakes()
     for money_share in [best.money_share, best.money_share - step, best.money_share + step] {
@@ -42,6 +44,42 @@ fn best_fill(start: Basket) -> Attempt {
   }
 
   best
+}
+
+// A share of the year that's too small for rationing to look for.
+const ration_tolerance = 0.01
+
+// Those rounds never buy for the days after the best order so far has stopped a machine. So if
+// `rival` stops any, this fills `start` to keep the machines running for a chosen share of the
+// year, and looks for the largest share that's met. Returns none if that doesn't beat the rival.
+fn rationed(start: Basket, rival: Basket) -> Attempt? {
+  claim if result is some(attempt) { has_same_terms(attempt.basket.order, start.order) }
+
+  if rival.forecast.stopped_share() < ration_tolerance { return none }
+  rationing = Rationing(start)
+  to_beat = rival.forecast.availability()
+  var low = to_beat, high = rationing.reach(), best: Attempt? = none
+  while high - low > ration_tolerance {
+    invariant if best is some(kept) { has_same_terms(kept.basket.order, start.order) }
+
+    aim = (low + high) / 2
+    attempt = Attempt(start, start.forecast.stakes_if_running(rationing.runs_for(aim)), 0.5)
+    if 1 - attempt.basket.forecast.stopped_share() >= aim { low = aim } else { high = aim }
+    if attempt.availability > (best?.availability else 0) { best = attempt }
+  }
+
+  // The aim leaves out the stoppages that come by chance, which one more fill takes into account.
+  aimed = try best
+  again = Attempt(start, aimed.basket.forecast.present_stakes(), aimed.money_share)
+  better = if again.availability > aimed.availability { again } else { aimed }
+  if better.availability > to_beat { better } else { none }
+}
+
+fn best_fill(start: Basket) -> Attempt {
+  claim has_same_terms(result.basket.order, start.order)
+
+  best = balanced(start, Attempt(start, start.forecast.full_stakes(), 0.5))
+  if rationed(start, best.basket) is some(better) { balanced(start, better) } else { best }
 }
 
 // Makes room for one more pack of a part, and spends what's left over. Returns none if it can't

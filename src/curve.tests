@@ -53,3 +53,18 @@ test "each point's figure is its own order's forecast, and the last is as good a
     expect forecast_for(mine, curve.order()) >= forecast_for(mine, searched)
   }
 }
+
+test "a point far below the order shares its money between supplies that can't last the year" {
+  mine = mine_of(
+    ["Mill,1,"],
+    ["Ball,1,1,0,,,,", "Bit,1,50,0,,,,"],
+    ["Mill,Ball,1,500000", "Mill,Bit,1,10000"],
+  )
+
+  // A year of both costs a million.
+  points = up_to(mine, search.choose_order(mine, Load { price: 1_100_000, weight: 0 })).points
+  expect points.size == 11
+  for point in points {
+    expect point.availability > min(F64(point.order.total.price) / 1e6, 1) - 0.025
+  }
+}

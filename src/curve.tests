@@ -1,5 +1,6 @@
 import random
 import ./drawn_mines { Shape, draw_limits, draw_mine }
+import ./hand_order { best_by_hand, draw_hungry_mine, draw_short_limits }
 import ./samples { example_mine, mine_of }
 
 test "the curve rises from the essentials to the order, close to what each budget would buy" {
@@ -66,5 +67,19 @@ test "a point far below the order shares its money between supplies that can't l
   expect points.size == 11
   for point in points {
     expect point.availability > min(F64(point.order.total.price) / 1e6, 1) - 0.025
+  }
+}
+
+test "on mines that can't afford a year's supplies, each point is about as good as a planner's" {
+  set_time_limit(120s)
+  shape = each(Shape.all)
+  var rng = random.new(u64(Int(shape)))
+  for _ in 0..3 {
+    mine = draw_hungry_mine(shape, edit rng)
+    limits = draw_short_limits(mine, edit rng)
+    for point in up_to(mine, search.choose_order(mine, limits)).points {
+      by_hand = best_by_hand(mine, Load { ..limits, price: point.order.total.price })
+      expect point.availability > by_hand - 0.03
+    }
   }
 }

@@ -121,6 +121,8 @@ pub fn Basket.remove(edit self, part: Size, packs: Packs) {
   @forecast.set_stock(part, @order.lines[part].stock())
 }
 
+pub fn Basket.set_budget(edit self, budget: Price) { @order.set_budget(budget) }
+
 // While an assembly is short of its need, the forecast understates what its subparts are worth, and
 // can even show a loss from buying them. So their offers go stale when it's bought.
 fn Basket.parts_undervalued_by(self, assembly: Size) -> List<Size> {

@@ -1,6 +1,7 @@
 // The curve of availability against spending. Each point is a real order, made by cutting back the
-// one above it, which is far quicker than a search of its own. A cut can turn out better than what
-// it was cut from, so the order to place is the curve's last point, and not always the search's.
+// one above it, which is far quicker than a search of its own, or by rationing if the cut stops a
+// machine for good. A point can turn out better than the one above, so the order to place is the
+// curve's last point, and not always the search's.
 import ./basket { Basket, Surplus }
 import ./demand { TooManyFailures }
 import ./forecast { Forecast, full_intervals }
@@ -89,6 +90,7 @@ pub fn up_to(mine: Mine, order: Order) -> Curve fails TooManyFailures {
   var forecast = Forecast(mine, full_intervals, order.stock())
   var points: List<Point> = [Point { order, availability: forecast.availability() }]
   var basket = Basket(mine, order, search.intervals_for(mine))
+  bare = Basket(mine, essentials, search.intervals_for(mine))
   for step in reverse 0..steps {
     invariant has_same_terms(basket.order, order)
     invariant every point in points { has_same_terms(point.order, order) }
@@ -104,6 +106,7 @@ pub fn up_to(mine: Mine, order: Order) -> Curve fails TooManyFailures {
     budget = essentials.total.price + extra
     if basket.order.total.price <= budget { continue }
     basket = cut_back(basket, budget)
+    if search.rationed_within(bare, budget, rival: basket) is some(better) { basket = better }
     forecast.restock(basket.order.stock())
     points.push(Point { order: basket.order, availability: forecast.availability() })
   }

@@ -149,6 +149,7 @@ pub fn Order.stock(self) -> List<Int> {
 
 pub fn Order.set_budget(edit self, budget: Price) {
   require @total.price <= budget
+  claim @limits == Load { ..old @limits, price: budget } and @lines == old @lines
 
   @limits.price = budget
 }

@@ -3,7 +3,7 @@ import ./basket { Basket, Surplus, Tariff, least_gain }
 import ./demand { TooManyFailures }
 import ./forecast { Stakes }
 import ./mine { Mine }
-import ./order { Load, Order, Refusal, has_same_terms, minimums_fit }
+import ./order { Load, Order, Price, Refusal, has_same_terms, minimums_fit }
 import ./rationing { Rationing }
 
 // The search can't see what happens between two checkpoints, so it wants as many as the report has.
@@ -80,6 +80,21 @@ fn best_fill(start: Basket) -> Attempt {
 
   best = balanced(start, Attempt(start, start.forecast.full_stakes(), 0.5))
   if rationed(start, best.basket) is some(better) { balanced(start, better) } else { best }
+}
+
+// A rationed order within a lower budget, if one beats `rival`. It keeps the limits of
+// `essentials`.
+pub fn rationed_within(essentials: Basket, budget: Price, rival: Basket) -> Basket? {
+  require essentials.order.total.price <= budget <= essentials.order.limits.price
+  claim if result is some(basket) {
+    has_same_terms(basket.order, essentials.order) and basket.order.total.price <= budget
+  }
+
+  var start = copy essentials
+  start.set_budget(budget)
+  var basket = (try rationed(start, rival)).basket
+  basket.set_budget(essentials.order.limits.price)
+  basket
 }
 
 // Makes room for one more pack of a part, and spends what's left over. Returns none if it can't

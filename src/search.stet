@@ -9,7 +9,9 @@ import ./rationing { Rationing }
 // The search can't see what happens between two checkpoints, so it wants as many as the report has.
 // But it makes many forecasts, and a large mine has to do with fewer.
 pub fn intervals_for(mine: Mine) -> Int {
-  (48_000 / max(mine.parts.size, 1)).clamp(12, forecast.full_intervals)
+  // There are odds to work out for each part, and for each kind of machine that's fitted with it.
+  size = max(mine.parts.size, mine.machines.sum(machine => machine.parts.size))
+  (48_000 / max(size, 1)).clamp(12, forecast.full_intervals)
 }
 
 // How far each round moves the balance between money and weight, in both directions.

@@ -1,11 +1,14 @@
 # Notes
 
 ## Open questions about the spec
-- How accurate must the forecast be? It divides a part's shortage by who is calling for the part now.
-  If the part is unstocked, and shared with a slow repair that only begins to call for it months into
-  the year, a machine's figure can be out by several points (README.md has a case). Dividing it by who
-  called while the shortage built up would mend that, but would slow the search and move the example's
-  figures, which earlier tickets quote. So it has been left as it is.
+- How accurate must the forecast be? A machine's figure can be out by over 10 points in two kinds of
+  mine, both with a shared part that's far short (README.md has a case of each). Mending either would
+  slow the search and move the example's figures, which earlier tickets quote, so they've been left.
+  - It's too high if the part is shared with a slow repair that only begins to call for it months into
+    the year. A shortage is divided by who is calling now, and could be divided by who called while it
+    built up.
+  - It's too low if many of the machine's own assemblies wait for the part. Their waits are taken to
+    be independent, and could be counted as one shortage.
 
 ## Rules that must always hold
 1. The order and every point of the curve never cost more than the budget, or weigh more than the

@@ -82,6 +82,12 @@ A part's shortage is divided among its users by who is calling for it at the tim
 hopeful for a machine that shares an unstocked part with slow repairs,** which begin to call for it
 later in the year. Say that a truck needs one seal a year, and 60-day pump repairs need four. With no
 seals, the truck is forecast at 70% and is really available for 63%. With two, both figures are 88%.
+The slower the repairs, the wider the gap: with 180 days, the forecast is 75%.
+
+A machine's parts are taken to run short independently. That's **too gloomy for a machine whose
+assemblies all wait for the same scarce subpart.** Say that each of a mill's ten pumps needs two seals
+a year, and there are no spare pumps. With 15 seals, the mill is forecast at 67% and is really
+available for 78%. With 30, both figures are 100%.
 
 The search starts from the essential minimums, adds the packs that buy the most availability for
 their money and weight, and then tries exchanges.

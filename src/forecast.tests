@@ -94,16 +94,33 @@ test "on mines of every shape, the forecast agrees with a simulation" {
 // README.md quotes these figures. A shortage is divided by who is calling for the part now, but
 // with no stock, the truck's calls have been piling up for two months longer than the workshop's.
 test "the forecast is too hopeful for a machine that shares an unstocked part with slow repairs" {
+  (repair_days, seals, forecast, simulated) =
+    each((60, 0, 70, 63), (60, 2, 88, 88), (180, 0, 75, 63))
   mine = mine_of(
     ["Truck,1,", "Mill,1,"],
-    ["Pump,1,1,1,,,60,", "Seal,1,1,1,,,,"],
+    ["Pump,1,1,1,,,{repair_days},", "Seal,1,1,1,,,,"],
     ["Truck,Seal,1,1", "Mill,Pump,1,0", "Pump,Seal,1,4"],
   )
 
-  (seals, forecast, simulated) = each((0, 70, 63), (2, 88, 88))
   stock: List<Int> = [2, seals]
   expect (100 * Forecast(mine, 96, stock).machine_availabilities()[0]).round() == F64(forecast)
   expect (100 * simulate_years(mine, stock, 20_000).availabilities[0]).round() == F64(simulated)
+}
+
+// README.md quotes these figures. The assemblies' shortages are taken to be independent, but they
+// all begin when the seals run out.
+test "the forecast is too gloomy for a machine whose assemblies all wait for the same subpart" {
+  var parts: List<Text> = ["Seal,1,1,1,,,,"], uses = List<Text>()
+  for at in 0..10 {
+    parts.push("Pump {at},1,1,1,,,0,")
+    uses.append(["Mill,Pump {at},1,0", "Pump {at},Seal,1,2"])
+  }
+
+  mine = mine_of(["Mill,1,"], parts.map(row => row[..]), uses.map(row => row[..]))
+  (seals, forecast, simulated) = each((15, 67, 78), (30, 100, 100))
+  stock = List.filled_by(11, part => if part == 0 { seals } else { 0 })
+  expect (100 * Forecast(mine, 96, stock).availability()).round() == F64(forecast)
+  expect (100 * simulate_years(mine, stock, 5000).availabilities[0]).round() == F64(simulated)
 }
 
 test "on mines of every shape, the forecast is what plain sums give" {

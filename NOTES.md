@@ -9,6 +9,13 @@
     built up.
   - It's too low if many of the machine's own assemblies wait for the part. Their waits are taken to
     be independent, and could be counted as one shortage.
+- Must a larger budget never give a worse order? It can now, since the search isn't exhaustive. On the
+  example at 12000 kg, budgets from 280000 to 400000 spend up to 60,570.00 more than 250000 does, for up
+  to 0.04 points less. A full search at each of the curve's budgets would make that rarer, and take
+  about ten times as long. Only an exact search would rule it out.
+- May a machine be left with no supplies? When money is short, the most availability can come from
+  keeping the cheap machines running all year and letting a dear one stop in its first days, and that's
+  what is ordered. The other way is a floor under each machine, at some cost to the total.
 
 ## Rules that must always hold
 1. The order and every point of the curve never cost more than the budget, or weigh more than the
@@ -29,6 +36,8 @@
 - Money may be left unspent: packs that add less than a second of running time a year aren't ordered.
 - The forecast looks at the mine up to six days apart. Two orders whose supply of a heavily used part
   runs out between the same two looks can tie, and then the cheaper point is ordered.
+- With over 500 parts, or over 500 rows of uses.csv that fit a part in a machine, the search looks less
+  often: from 4,000 on, up to 48 days apart. The printed figures still use every look.
 - Names match whatever their case. A machine and a part can't share a name.
 - A part can be listed only once in each parent, and can't contain itself.
 - A part with no repair_days can't have a scrap_percent below 100.

@@ -39,7 +39,7 @@ mistake in the files or the command line, and with 3 if the output couldn't be w
 
 ## The planners' files
 The folder holds three CSV files, as [example/](example) does. Every column below has to be there,
-in any order. Other columns are ignored.
+in any order. Other columns are ignored, though no two may have the same name.
 
 | File | Column | Meaning | If blank |
 |-|-|-|-|
@@ -63,9 +63,9 @@ Assemblies can nest, and a part can be used in many places, which then share its
 - **Availability** is the share of the year that machines aren't waiting for a part, weighted by
   their count and importance.
 - **Failures** is how many pieces will be called for in the year, including those that get repaired.
-- **The curve** runs from the essential minimums up to the order. Each point is a real order, made by
-  cutting back a dearer one. It's shown only if it gives more availability than every cheaper point,
-  before rounding. A run with that budget may do a little better.
+- **The curve** runs from the essential minimums up to the order. Each point is a real order, from a
+  quicker search than the order's own. It's shown only if it gives more availability than every cheaper
+  point, before rounding. A run with that budget may do better, by a few points if supplies run out.
 - **The order** is the curve's last point. If a cheaper point gives as much availability as the order
   that the search found, the best such point (the cheapest, in a tie) is the order instead.
 - **Short** is the part's expected shortage, in pieces missing on an average day, and **Lost** is the
@@ -90,14 +90,18 @@ a year, and there are no spare pumps. With 15 seals, the mill is forecast at 67%
 available for 78%. With 30, both figures are 100%.
 
 The search starts from the essential minimums, adds the packs that buy the most availability for
-their money and weight, and then tries exchanges.
+their money and weight, and then tries exchanges. If the limits can't keep every machine supplied all
+year, it also tries rationing: it picks the machines that are cheapest to keep running, and buys each
+one's supplies to run out together. So **a machine that's dear to run can get nothing at all,** unless
+its importance or its parts' minimums say otherwise.
 
 It can miss the very best order, so **a larger budget can give a dearer order that is slightly
 worse.** At 12000 kg, the example gets 96.46% for 232,470.00 from a budget of 250000, and 96.43% for
 293,040.00 from 300000.
 
 It takes under a second for the example, about 12 s for 2,000 parts and 45 s for 10,000. It's slower
-if one assembly has hundreds of direct subparts: 20 s for 400, and three minutes for 2,000.
+if one assembly has hundreds of direct subparts: 20 s for 400, and three minutes for 2,000. It's also
+slower when it has to ration: about a minute for 2,000 heavily used parts and half the money they need.
 
 ## What's proved, and what's only tested
 The proofs start from the limits and the mine as they were read, and stop where the orders are handed
@@ -123,10 +127,12 @@ its table of the order are given the curve's last point.
 
 Proved of the stock at the mine: the search starts from the fewest packs that bring it up to each
 minimum. The search's forecast starts with each part's pieces on hand plus those ordered, and every step
-that adds or removes packs keeps it so. The summary's two forecasts count the pieces on hand too.
+that adds or removes packs keeps it so. The summary's two forecasts are given the pieces on hand too.
+That a forecast's figures follow from the stock that it's given is only tested.
 
-Checked at run time: that an order which is cut back for the curve gets down to its lower budget. If it
-didn't, the program would crash, and print no order.
+Checked at run time: that each budget that's tried for the curve is between the cost of the minimums
+and the budget that was given, and that an order which is cut back gets down to it. If not, the program
+would crash, and print no order.
 
 Only tested. The drawn mines have six shapes, from no assemblies to parts that are nested in a
 chain or shared at several levels. They have up to three kinds of machine, repairs, stock and minimums.
@@ -139,8 +145,12 @@ chain or shared at several levels. They have up to three kinds of machine, repai
 - The forecast, under the assumptions above. On 120 drawn mines it matches a plain version of the same
   method to seven places. On 90, it's compared with a simulation of each failure and repair. Each
   machine is within half a point if the mine has no shared part, and within 2.5 points otherwise, and
-  the average gap is under 0.2. Other mines can be further out, as the truck's seals show above.
-- How good the order is. On 800 small mines it's compared with every possible order. It's the best
-  one in at least 783, and within 1 point of it in all.
-- That a point's figure is its order's forecast, which points are tried, and how good they are.
+  the average gap is under 0.2. Other mines can be further out, as the seals show above.
+- How good the order is: the proofs would pass an order of the minimums alone. On 800 small mines it's
+  compared with every possible order. It's the best one in at least 783, and within 1 point of it in
+  all. On 48 mines that can't afford a year's supplies, it's at most 2 points below what a planner could
+  order by hand.
+- That a point's figure is its order's forecast, which points are tried, and how good they are. On 18
+  such mines, each point is at most 3 points below the planner's order for its cost.
+  Others can be further out: the worst of 120 was 7 points below.
 - The causes of downtime.

@@ -121,7 +121,11 @@ pub fn Basket.remove(edit self, part: Size, packs: Packs) {
   @forecast.set_stock(part, @order.lines[part].stock())
 }
 
-pub fn Basket.set_budget(edit self, budget: Price) { @order.set_budget(budget) }
+pub fn Basket.set_budget(edit self, budget: Price) {
+  require @order.total.price <= budget
+
+  @order.set_budget(budget)
+}
 
 // While an assembly is short of its need, the forecast understates what its subparts are worth, and
 // can even show a loss from buying them. So their offers go stale when it's bought.

@@ -1,4 +1,5 @@
-// Chooses the order, by filling it several times over, and then trying exchanges on the best.
+// Chooses the order, by filling it several times over, rationing it if supplies run out, and then
+// trying exchanges on the best.
 import ./basket { Basket, Surplus, Tariff, least_gain }
 import ./demand { TooManyFailures }
 import ./forecast { Stakes }

@@ -13,8 +13,8 @@
   example at 12000 kg, budgets from 280000 to 400000 spend up to 60,570.00 more than 250000 does, for up
   to 0.04 points less. A full search at each of the curve's budgets would make that rarer, and take
   about ten times as long. Only an exact search would rule it out.
-- May a machine be left with no supplies? When money is short, the most availability can come from
-  keeping the cheap machines running all year and letting a dear one stop in its first days, and that's
+- May a machine be left with hardly any supplies? When money is short, the most availability can come from
+  keeping the cheap machines running all year and letting a dear one stop within weeks, and that's
   what is ordered. The other way is a floor under each machine, at some cost to the total.
 
 ## Rules that must always hold

@@ -92,7 +92,7 @@ available for 78%. With 30, both figures are 100%.
 The search starts from the essential minimums, adds the packs that buy the most availability for
 their money and weight, and then tries exchanges. If the limits can't keep every machine supplied all
 year, it also tries rationing: it picks the machines that are cheapest to keep running, and buys each
-one's supplies to run out together. So **a machine that's dear to run can get nothing at all,** unless
+one's supplies to run out together. So **a machine that's dear to run can get very little,** unless
 its importance or its parts' minimums say otherwise.
 
 It can miss the very best order, so **a larger budget can give a dearer order that is slightly

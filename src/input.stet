@@ -2,6 +2,7 @@
 import csv
 import graph
 import unicode
+import ./goal { Goal }
 import ./mine { Fitting, Machine, Mine, Part }
 import ./order { Load, Price, Supply, Weight }
 
@@ -25,8 +26,10 @@ type PieceCount = Int where 0 <= it <= max_pieces, "must be from 0 to 10^15"
 type PiecesInPack = Int where 1 <= it <= max_pieces, "must be from 1 to 10^15"
 
 // Even a column that may be left blank has to be there. Otherwise a misspelled heading would
-// silently drop the mine's stock or its essential minimums.
-data MachineRow { machine: Name, count: Count, importance: Importance? }
+// silently drop the mine's stock or its essential minimums. Only these may be left out.
+const optional_columns: [Str] = ["floor_percent"]
+
+data MachineRow { machine: Name, count: Count, importance: Importance?, floor_percent: Goal? }
 
 data PartRow {
   part: Name,
@@ -53,14 +56,18 @@ fn for_each_row<Row: csv.Csv + Owned>(sheet: Sheet, text: Str, handle: fn(Row) f
     var reader = csv.named_reader(text, ',')
     reader.rename_columns(name => name.trim().lower_ascii())
     for column in csv.column_names<Row>() {
-      if not reader.names.has(column) {
+      if not reader.names.has(column) and not optional_columns.has(column) {
         fail InputError { sheet, message: "there's no column called {column}" }
       }
     }
 
     while reader.next() {
       if reader.row.all(cell => cell.is_blank()) { continue }
-      row = reader.decode<Row>(csv.RecordOptions { trim_cells: true })
+      row = reader.decode<Row>(csv.RecordOptions {
+        trim_cells: true,
+        allow_missing: optional_columns,
+      })
+
       handle(row) catch e {
         fail InputError { sheet, message: "line {reader.line}: {e.message}" }
       }
@@ -96,7 +103,13 @@ fn Draft.add_name(edit self, name: Str, named: Named) {
 fn Draft.add_machine(edit self, row: MachineRow) {
   @add_name(row.machine, :machine(@machines.size))
   importance = row.importance else 1
-  @machines.push(Machine { name: row.machine, count: row.count, importance, parts: [] })
+  @machines.push(Machine {
+    name: row.machine,
+    count: row.count,
+    importance,
+    floor: row.floor_percent,
+    parts: [],
+  })
 }
 
 fn scrapped_share(row: PartRow) -> F64 {

@@ -1,6 +1,6 @@
 import random
 import ./drawn_mines { Shape, draw_mine, files_of }
-import ./samples { machines_header, mine_of, parts_header, uses_header }
+import ./samples { floors_header, machines_header, mine_of, parts_header, uses_header }
 
 const pump = "Pump,1,900.50,40,2,3,14,10"
 const seal = "Seal,10,25,0.125,,,,"
@@ -141,4 +141,23 @@ test "uses are checked" {
   )
 
   expect mistake(["Truck,1,"], [pump, seal], [uses]) == "uses.csv: {message}"
+}
+
+test "a floor may be given, left blank, or have no column" {
+  rows = "Truck,1,,\nMill,1,, 98.25 \nPump,1,,100\nFan,1,,0.01"
+  expect parse(floors_header + rows, parts_header, uses_header).machines.map(kind => kind.floor)
+    == [none, 98.25, 100, 0.01]
+  expect mine_of(["Truck,1,"], [], []).machines[0].floor is none
+}
+
+test "a floor is above 0 and at most 100, with up to two decimals" {
+  floor = each("0", "0.00", "-5", "100.01", "100.5", "95.001", "95%", "nan", "high")
+  _ = parse(floors_header + "Truck,1,,{floor}", parts_header, uses_header) catch e {
+    expect e.sheet is :machines
+      and e.message.contains("floor_percent")
+      and e.message.contains("line 2")
+    return
+  }
+
+  panic("the floor was accepted")
 }

@@ -1,4 +1,5 @@
 // What the planners have listed. Machines and parts are referred to by their position in a Mine.
+import ./goal { Goal }
 import ./order { Supply }
 
 // Where a part is installed: in a machine, or in an assembly, which is a part that has subparts.
@@ -10,7 +11,13 @@ pub data Fitting {
 }
 
 // A kind of machine, of which the mine has `count`.
-pub data Machine { name: Text, count: Int = 1, importance: F64 = 1, parts: List<Fitting> }
+pub data Machine {
+  name: Text,
+  count: Int = 1,
+  importance: F64 = 1,
+  floor: Goal? = none,
+  parts: List<Fitting>,
+}
 
 pub data Part {
   name: Text,

@@ -3,6 +3,7 @@ import ./input
 import ./mine { Mine }
 
 pub const machines_header = "machine,count,importance\n"
+pub const floors_header = "machine,count,importance,floor_percent\n"
 
 pub const parts_header =
   "part,pack_size,pack_price,pack_kg,on_hand,essential_minimum,repair_days,scrap_percent\n"

@@ -1,0 +1,11 @@
+test "a goal is met by the figure that's printed, and not by the one behind it" {
+  expect is_met(85, 0.849951) and not is_met(85, 0.849949)
+  expect is_met(100, 0.999951) and not is_met(100, 0.999949)
+  expect is_met(0.01, 0.000051) and not is_met(0.01, 0.000049)
+  expect is_met(none, 0)
+}
+
+test "a figure keeps both of its decimals" {
+  expect [0.0, 0.5, 0.97666, 1.0].map(share => "{rounded(share)}")
+    == ["0.00", "50.00", "97.67", "100.00"]
+}

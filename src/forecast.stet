@@ -2,6 +2,7 @@
 // it's waiting for a part.
 import math
 import ./demand { Demand }
+import ./goal { Figures }
 import ./mine { Machine, Mine }
 import ./pipeline { Cover, Moments }
 
@@ -23,7 +24,7 @@ pub type Forecast {
   pub readonly stock: List<Int>,
   machine_counts: List<F64>,
   bottom_up: List<Size>,
-  affected: Frozen<List<List<Size>>>,
+  pub readonly affected: Frozen<List<List<Size>>>,
 }
 
 // Each kind of machine's share in the mine's availability.
@@ -126,12 +127,22 @@ fn Forecast.yearly_average(self, value_at: fn(Size) -> F64) -> F64 {
   total
 }
 
-// The share of the year that each kind of machine is available.
-pub fn Forecast.machine_availabilities(self) -> List<F64> {
-  @machine_losses().map(losses => @yearly_average(at => (-losses[at]).exp()))
+// The share of the year that a machine with these losses is available.
+pub fn Forecast.share_running(self, losses: [F64]) -> F64 {
+  @yearly_average(at => (-losses[at]).exp())
 }
 
-pub fn Forecast.availability(self) -> F64 { math.dot(@machine_weights, @machine_availabilities()) }
+// The share of the year that each kind of machine is available.
+pub fn Forecast.machine_availabilities(self) -> List<F64> {
+  @machine_losses().map(losses => @share_running(losses))
+}
+
+pub fn Forecast.figures(self) -> Figures {
+  machines = @machine_availabilities()
+  Figures { mine: math.dot(@machine_weights, machines), machines }
+}
+
+pub fn Forecast.availability(self) -> F64 { @figures().mine }
 
 // How many pieces of a part are wanted and missing, on an average day.
 pub fn Forecast.average_shortage(self, part: Size) -> F64 {
@@ -201,6 +212,13 @@ pub fn Forecast.set_stock(edit self, part: Size, stock: Int) -> ignorable List<O
   }
 
   replaced
+}
+
+// Undoes a set_stock, given the stock before it and the outlooks that it returned.
+pub fn Forecast.put_back(edit self, part: Size, stock: Int, take outlooks: List<Outlook>) {
+  @stock[part] = stock
+  affected = copy @affected
+  for position, changed in affected[part] { swap(edit @outlooks[changed], edit outlooks[position]) }
 }
 
 // The availability that this stock of a part would add, at these stakes. It leaves the forecast as

@@ -1,5 +1,6 @@
 // The availability that the planners ask for: a floor for a kind of machine, or a target for the
 // whole mine.
+import ./mine { Mine }
 
 pub type Percentage = Decimal(2)
 pub type Goal = Percentage where 0 < it <= 100, "must be above 0 and at most 100"
@@ -11,4 +12,30 @@ pub fn rounded(share: F64) -> Percentage {
 
 pub fn is_met(goal: Goal?, share: F64) -> Bool {
   if goal is some(least) { rounded(share) >= least } else { true }
+}
+
+// The availability that an order gives the mine, and each kind of machine.
+pub data Figures { mine: F64, machines: List<F64> }
+
+// There's a floor, or none, for each kind of machine.
+pub data Goals { floors: List<Goal?> = [], target: Goal? = none }
+
+pub fn Goals.new(mine: Mine, target: Goal?) -> Goals {
+  Goals { floors: mine.machines.map(machine => machine.floor), target }
+}
+
+pub fn Goals.has_floors(self) -> Bool { @floors.any(floor => floor is not none) }
+pub fn Goals.is_empty(self) -> Bool { @target is none and not @has_floors() }
+pub fn Goals.without_target(self) -> Goals { Goals { floors: @floors } }
+
+pub fn Goals.floors_are_met(self, figures: Figures) -> Bool {
+  for at, floor in @floors {
+    if not is_met(floor, figures.machines[at]) { return false }
+  }
+
+  true
+}
+
+pub fn Goals.are_met(self, figures: Figures) -> Bool {
+  is_met(@target, figures.mine) and @floors_are_met(figures)
 }

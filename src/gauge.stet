@@ -1,0 +1,71 @@
+// Tells a search whether its order meets the goals, after every pack. It keeps a full forecast of
+// its own, since that's what goals are judged by, and a large mine's search has a coarser one.
+import math
+import ./forecast { Forecast, Outlook, full_intervals }
+import ./goal { Figures, Goals }
+import ./mine { Mine }
+
+pub type Gauge {
+  pub readonly goals: Goals,
+  // These are running totals, so their last digits can differ from a fresh forecast's.
+  pub readonly figures: Figures,
+  losses: List<List<F64>>,
+  forecast: Forecast,
+}
+
+pub fn Gauge.new(mine: Mine, take goals: Goals, stock: [Int]) -> Gauge {
+  forecast = Forecast(mine, full_intervals, stock)
+  Gauge { goals, figures: forecast.figures(), losses: forecast.machine_losses(), forecast }
+}
+
+pub fn Gauge.is_met(self) -> Bool { @goals.are_met(@figures) }
+
+// Counts the change from a part's outlooks `before` to its present ones, `times` over.
+fn Gauge.tally(edit self, part: Size, before: [Outlook], times: F64) {
+  var touched = Set<Size>()
+  for position, changed in @forecast.affected[part] {
+    for index, user in @forecast.demand.parts[changed].machines {
+      touched.add(user.machine)
+      for at, loss in @forecast.outlooks[changed].losses[index] {
+        @losses[user.machine][at] += times * (loss - before[position].losses[index][at])
+      }
+    }
+  }
+
+  for machine in touched {
+    @figures.machines[machine] = @forecast.share_running(@losses[machine])
+  }
+
+  @figures.mine = math.dot(@forecast.machine_weights, @figures.machines)
+}
+
+// Brings the figures up to date with this stock.
+pub fn Gauge.follow(edit self, stock: [Int]) {
+  var changed = List<Size>()
+  for part, pieces in stock {
+    if pieces != @forecast.stock[part] { changed.push(part) }
+  }
+
+  // Each change works out the assemblies above its part again, so many are quicker all at once.
+  if changed.size > 1 + stock.size / 4 {
+    @forecast.restock(stock)
+    @losses = @forecast.machine_losses()
+    @figures = @forecast.figures()
+    return
+  }
+
+  for part in changed {
+    @tally(part, @forecast.set_stock(part, stock[part]), times: 1)
+  }
+}
+
+// Changes a part's stock, unless a goal would then be missed. Returns whether it did.
+pub fn Gauge.try_stock(edit self, part: Size, stock: Int) -> Bool {
+  stock_before = @forecast.stock[part]
+  before = @forecast.set_stock(part, stock)
+  @tally(part, before, times: 1)
+  if @is_met() { return true }
+  @tally(part, before, times: -1)
+  @forecast.put_back(part, stock_before, before)
+  false
+}

@@ -1,12 +1,17 @@
 // An order and its forecast, changed together, a few packs at a time.
 import graph
 import ./forecast { Forecast, Stakes }
+import ./gauge { Gauge }
+import ./goal { Goals }
 import ./mine { Mine }
-import ./order { Load, Order, Packs, Price, has_same_terms, landed }
+import ./order { Load, Order, Packs, Price, Weight, has_same_terms, landed }
 import ./pipeline { Moments }
 
 // Packs that add less than a second of running time a year aren't worth shipping.
 pub const least_gain = 1.0 / (365 * 24 * 3600)
+
+// A goal of 100% can need packs that add far less than that, so gains toward goals are scaled up.
+const goal_urgency = 1000.0
 
 // The part of the way to a part's expected need that's covered in one step.
 const stride_fraction = 1.0 / 16
@@ -14,7 +19,11 @@ const stride_fraction = 1.0 / 16
 // Offers whose values are this close are taken in any order.
 const near_tie = 0.05
 
-pub type Basket { pub readonly order: Order, pub readonly forecast: Forecast }
+pub type Basket {
+  pub readonly order: Order,
+  pub readonly forecast: Forecast,
+  gauge: Gauge? = none,  // if there are goals. It only catches up with the stock when it's read.
+}
   claim @forecast.stock.size == @order.lines.size
   // This is about each method, since squeeze_in puts the forecast a pack ahead while it works.
   claim every method {
@@ -35,6 +44,21 @@ pub fn Basket.new(mine: Mine, take order: Order, intervals: Int) -> Basket {
   }
 
   Basket { forecast: Forecast(mine, intervals, order.stock()), order }
+}
+
+// From now on, only `remove` takes away a pack that one of these goals needs.
+pub fn Basket.set_goals(edit self, mine: Mine, goals: Goals) {
+  claim @order == old @order
+
+  @gauge = if goals.is_empty() { none } else { some(Gauge(mine, goals, @forecast.stock)) }
+}
+
+pub fn Basket.meets_goals(edit self) -> Bool {
+  claim @order == old @order
+
+  edit gauge = @gauge else return true
+  gauge.follow(@forecast.stock)
+  gauge.is_met()
 }
 
 // Puts money and weight on one scale.
@@ -58,7 +82,11 @@ data Offer { part: Size, packs: Packs, value: F64 }
 fn is_better(a: Offer, b: Offer) -> Bool { (a.value, b.part) > (b.value, a.part) }
 
 // The latest offer for each part, best first. The heap keeps earlier ones until they come up.
-type Offers { heap: Heap<Offer> = Heap(), latest: Map<Size, Offer> = Map() }
+type Offers {
+  heap: Heap<Offer> = Heap(),
+  latest: Map<Size, Offer> = Map(),
+  stale: List<Size> = [],  // the parts whose offers to add may have got better
+}
 
 fn Offers.put(edit self, offer: Offer) {
   @latest[offer.part] = offer
@@ -121,6 +149,24 @@ pub fn Basket.remove(edit self, part: Size, packs: Packs) {
   @forecast.set_stock(part, @order.lines[part].stock())
 }
 
+// Removes these packs, or fewer if a goal needs the rest. Returns false if it needs them all.
+fn Basket.remove_spare(edit self, part: Size, packs: Packs) -> Bool {
+  claim has_same_terms(@order, old @order)
+
+  var spare = packs
+  if edit @gauge is some(gauge) {
+    gauge.follow(@forecast.stock)
+    line = @order.lines[part]
+    while not gauge.try_stock(part, line.stock() - spare * line.supply.pack_size) {
+      if spare <= 1 { return false }
+      spare /= 2
+    }
+  }
+
+  @remove(part, spare)
+  true
+}
+
 pub fn Basket.set_budget(edit self, budget: Price) {
   require @order.total.price <= budget
 
@@ -138,31 +184,76 @@ fn Basket.parts_undervalued_by(self, assembly: Size) -> List<Size> {
   inside.keys().filter(part => part != assembly)
 }
 
-// Adds packs, best value first, until none both fits and helps.
-pub fn Basket.fill(edit self, stakes: Stakes, tariff: Tariff, except: Size? = none) {
+// Adds the packs that are the best value. Returns false if none both fits and helps.
+fn Basket.add_best(
+  edit self,
+  edit offers: Offers,
+  stakes: Stakes,
+  tariff: Tariff,
+  except: Size?,
+) -> Bool {
   claim has_same_terms(@order, old @order)
 
-  var offers = Offers {}, stale = List<Size>()
   loop {
     // A purchase can make any part worth buying that wasn't before, so the last look is at all.
     if offers.best() is none {
-      stale = List.filled_by(@order.lines.size, part => Size(part))
+      offers.stale = List.filled_by(@order.lines.size, part => Size(part))
     }
 
-    for part in replace(edit stale, []) {
+    for part in replace(edit offers.stale, []) {
       if part != except and @offer_to_add(part, stakes, tariff) is some(offer) { offers.put(offer) }
     }
 
     // Other purchases mostly make an offer worse, so only the best one needs to be valued again.
-    part = offers.next_part() else return
+    part = offers.next_part() else return false
     offer = @offer_to_add(part, stakes, tariff) else continue
-    if offers.would_lead(offer) {
-      stale = @parts_undervalued_by(part)
+    leads = offers.would_lead(offer)
+    offers.put(offer)
+    if leads {
+      offers.stale = @parts_undervalued_by(part)
       @add(part, offer.packs)
+      return true
+    }
+  }
+}
+
+// Adds packs, best value first, until none both fits and helps.
+pub fn Basket.fill(edit self, stakes: Stakes, tariff: Tariff, except: Size? = none) {
+  claim has_same_terms(@order, old @order)
+
+  var offers = Offers {}
+  while @add_best(edit offers, stakes, tariff, except) {}
+}
+
+// Adds the packs that do most for the missed goals, until they're met. Returns false if it can't.
+// See Forecast.own_stakes.
+pub fn Basket.fill_to_goals(
+  edit self,
+  own_stakes: Stakes,
+  tariff: Tariff,
+  except: Size? = none,
+) -> Bool {
+  claim has_same_terms(@order, old @order)
+
+  var offers = Offers {}, stakes = own_stakes.times([])
+  var weights = @forecast.machine_weights.map(_ => 0.0)
+  while not @meets_goals() {
+    gauge = @gauge else panic("only goals can be missed")
+    wanted = gauge.priorities().map(priority => priority * goal_urgency)
+    if wanted != weights {
+      // The offers so far can be kept only if they've all got worse.
+      for machine, weight in wanted {
+        if weight > weights[machine] { offers = Offers {} }
+      }
+
+      stakes = own_stakes.times(wanted)
+      weights = wanted
     }
 
-    offers.put(offer)
+    if not @add_best(edit offers, stakes, tariff, except) { return false }
   }
+
+  true
 }
 
 // Removes the packs that make no difference at these stakes.
@@ -173,7 +264,7 @@ pub fn Basket.remove_needless(edit self, stakes: Stakes) {
     loop {
       packs = min(@stride(part), @order.lines[part].optional_packs())
       if packs == 0 or -@gain_from(part, -packs, stakes) >= least_gain { break }
-      @remove(part, packs)
+      if not @remove_spare(part, packs) { break }
     }
   }
 }
@@ -224,9 +315,17 @@ fn Basket.shrink(edit self, cut: Cut, except: Size? = none) {
 
   while cut.excess(@order) > 0 and offers.next_part() is some(part) {
     offer = @offer_to_remove(part, stakes, cut) else continue
-    if offers.would_lead(offer) { @remove(part, offer.packs) }
+    if offers.would_lead(offer) and not @remove_spare(part, offer.packs) { continue }
     offers.put(offer)
   }
+}
+
+// Removes packs that the goals don't need, to get within an allowance and then to save money.
+pub fn Basket.trim(edit self, allowance: Weight) {
+  claim has_same_terms(@order, old @order)
+
+  target = Load { price: 0, weight: allowance }
+  for resource in [Resource.weight, :money] { @shrink(Cut { resource, target, surplus: :useful }) }
 }
 
 // Removes other packs to add one of this part. Returns false if it still doesn't fit.

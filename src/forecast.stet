@@ -154,10 +154,18 @@ pub fn Forecast.average_shortage(self, part: Size) -> F64 {
 // For each kind of machine at each checkpoint, the availability that a unit less of loss would add.
 pub data Stakes { by_machine: List<List<F64>> }
 
-fn Forecast.stakes_by(self, chance_running: fn(Size, Size) -> F64) -> Stakes {
-  by_machine = List.filled_by(@machine_weights.size, machine => {
+pub fn Stakes.times(self, weights: [F64]) -> Stakes {
+  by_machine = List.filled_by(weights.size, machine => {
+    @by_machine[machine].map(stake => stake * weights[machine])
+  })
+
+  Stakes { by_machine }
+}
+
+fn Forecast.stakes_by(self, weights: [F64], chance_running: fn(Size, Size) -> F64) -> Stakes {
+  by_machine = List.filled_by(weights.size, machine => {
     List.filled_by(@demand.checkpoints.size, at => {
-      @machine_weights[machine] * @demand.checkpoints[at].weight * chance_running(machine, at)
+      weights[machine] * @demand.checkpoints[at].weight * chance_running(machine, at)
     })
   })
 
@@ -165,25 +173,39 @@ fn Forecast.stakes_by(self, chance_running: fn(Size, Size) -> F64) -> Stakes {
 }
 
 // The stakes if every machine were otherwise running.
-pub fn Forecast.full_stakes(self) -> Stakes { @stakes_by((_, _) => 1) }
+pub fn Forecast.full_stakes(self) -> Stakes { @stakes_by(@machine_weights, (_, _) => 1) }
 
 // The stakes as things stand. A spare is worth little to a machine that's down for other reasons.
 pub fn Forecast.present_stakes(self) -> Stakes {
   losses = @machine_losses()
-  @stakes_by((machine, at) => (-losses[machine][at]).exp())
+  @stakes_by(@machine_weights, (machine, at) => (-losses[machine][at]).exp())
 }
 
 // Like the present stakes, but a machine counts if it was running at the checkpoint before. That
 // gives a worth to packs that put off a stoppage by less than the gap between two checkpoints.
 pub fn Forecast.hopeful_stakes(self) -> Stakes {
   losses = @machine_losses()
-  @stakes_by((machine, at) => (-min(losses[machine][at], losses[machine][max(at - 1, 0)])).exp())
+  @stakes_by(
+    @machine_weights,
+    (machine, at) => (-min(losses[machine][at], losses[machine][max(at - 1, 0)])).exp(),
+  )
 }
 
 // The stakes if each kind of machine were kept running for its first `runs` checkpoints.
 pub fn Forecast.stakes_if_running(self, runs: [Int]) -> Stakes {
+  @weighted_stakes_if_running(@machine_weights, runs)
+}
+
+// The same, but in each machine's own availability, whatever its importance.
+pub fn Forecast.own_stakes(self, runs: [Int]) -> Stakes {
+  @weighted_stakes_if_running(@machine_weights.map(_ => 1.0), runs)
+}
+
+fn Forecast.weighted_stakes_if_running(self, weights: [F64], runs: [Int]) -> Stakes {
   losses = @machine_losses()
-  @stakes_by((machine, at) => if at < runs[machine] { 1 } else { (-losses[machine][at]).exp() })
+  @stakes_by(weights, (machine, at) => {
+    if at < runs[machine] { 1 } else { (-losses[machine][at]).exp() }
+  })
 }
 
 // With this loss, a machine has one chance in twenty of running.

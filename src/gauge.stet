@@ -20,6 +20,14 @@ pub fn Gauge.new(mine: Mine, take goals: Goals, stock: [Int]) -> Gauge {
 
 pub fn Gauge.is_met(self) -> Bool { @goals.are_met(@figures) }
 
+// How much each kind of machine counts toward the goals that are still missed. Floors come first.
+pub fn Gauge.priorities(self) -> List<F64> {
+  if @goals.floors_are_met(@figures) { return @forecast.machine_weights }
+  List.filled_by(@goals.floors.size, machine => {
+    if goal.is_met(@goals.floors[machine], @figures.machines[machine]) { 0.0 } else { 1.0 }
+  })
+}
+
 // Counts the change from a part's outlooks `before` to its present ones, `times` over.
 fn Gauge.tally(edit self, part: Size, before: [Outlook], times: F64) {
   var touched = Set<Size>()

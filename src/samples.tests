@@ -11,9 +11,14 @@ pub const parts_header =
 pub const uses_header = "parent,part,quantity,failures_per_year\n"
 
 // Takes the rows of the three files, without their headers.
-pub fn mine_of(machines: [Str], parts: [Str], uses: [Str]) -> Mine {
+pub fn mine_of(
+  machines: [Str],
+  parts: [Str],
+  uses: [Str],
+  first_header: Str = machines_header,
+) -> Mine {
   input.parse(
-    machines_header + machines.join("\n"),
+    first_header + machines.join("\n"),
     parts_header + parts.join("\n"),
     uses_header + uses.join("\n"),
   )

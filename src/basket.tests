@@ -1,0 +1,47 @@
+import ./goal { Goal }
+import ./samples { floors_header, mine_of }
+
+// The generator counts for nothing in the mine's availability, but it has a floor.
+fn basket_for(target: Goal?, budget: Price) -> Basket {
+  mine = mine_of(
+    ["Truck,1,1e300,", "Generator,1,1e-300,95"],
+    ["Tire,1,100,10,,,,", "Brush,1,100,2,,,,"],
+    ["Truck,Tire,1,3", "Generator,Brush,1,1"],
+    floors_header,
+  )
+
+  limits = Load { price: budget, weight: 1000 }
+  var basket = Basket(mine, Order.of_essentials(mine.parts.map(part => part.supply), limits), 12)
+  basket.set_goals(mine, Goals(mine, target))
+  basket
+}
+
+fn Basket.packs(self) -> List<Int> { @order.lines.map(line => Int(line.packs)) }
+
+fn Basket.reach(edit self) -> Bool {
+  @fill_to_goals(@forecast.own_stakes([13, 13]), Tariff(@order.room(), 1))
+}
+
+test "filling to the goals serves floors first, whatever the importance, and stops when it's done" {
+  (target, budget, is_met, packs) = each<(Goal?, Price, Bool, List<Int>)>(
+    (none, 5000, true, [0, 2]),
+    (89.35, 5000, true, [3, 2]),
+    (89.36, 5000, true, [4, 2]),
+    (89.35, 400, false, [2, 2]),
+  )
+
+  var basket = basket_for(target, budget)
+  expect basket.reach() == is_met and basket.packs() == packs
+}
+
+test "a pack that a goal needs isn't trimmed, tidied away or squeezed out" {
+  var basket = basket_for(89.35, 1000)
+  basket.add(0, 5)
+  basket.add(1, 5)
+  basket.trim(1000)
+  expect basket.packs() == [3, 2]
+
+  basket.remove_needless(basket.forecast.present_stakes())
+  basket.set_budget(500)
+  expect not basket.squeeze_in(0, :useful) and basket.packs() == [3, 2]
+}

@@ -61,6 +61,15 @@ pub fn Basket.meets_goals(edit self) -> Bool {
   gauge.is_met()
 }
 
+// The mine's availability, by the full forecast if there are goals.
+pub fn Basket.judged_availability(edit self) -> F64 {
+  claim @order == old @order
+
+  edit gauge = @gauge else return @forecast.availability()
+  gauge.follow(@forecast.stock)
+  gauge.figures.mine
+}
+
 // Puts money and weight on one scale.
 pub data Tariff { per_price: F64, per_kilogram: F64 }
 
@@ -171,6 +180,12 @@ pub fn Basket.set_budget(edit self, budget: Price) {
   require @order.total.price <= budget
 
   @order.set_budget(budget)
+}
+
+pub fn Basket.set_limits(edit self, limits: Load) {
+  require @order.total.is_within(limits)
+
+  @order.set_limits(limits)
 }
 
 // While an assembly is short of its need, the forecast understates what its subparts are worth, and

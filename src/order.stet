@@ -16,6 +16,12 @@ pub fn Load.is_within(self, limits: Load) -> Bool {
   @price <= limits.price and @weight <= limits.weight
 }
 
+// The most that can be counted.
+pub const no_limits = Load {
+  price: Money.units(Int.max_value()),
+  weight: Kilograms.units(Int.max_value()),
+}
+
 // How a part is sold, and what the mine has and must have of it.
 pub data Supply {
   pack: Load,
@@ -73,9 +79,11 @@ pub type Order {
 
 // Whether two orders are for the same parts and limits, whatever their quantities.
 pub spec fn has_same_terms(a: Order, b: Order) -> Bool {
-  a.limits == b.limits
-    and a.lines.size == b.lines.size
-    and every at, line in a.lines { line.supply == b.lines[at].supply }
+  a.limits == b.limits and has_same_parts(a, b)
+}
+
+pub spec fn has_same_parts(a: Order, b: Order) -> Bool {
+  a.lines.size == b.lines.size and every at, line in a.lines { line.supply == b.lines[at].supply }
 }
 
 spec fn packs_lacking(supply: Supply) -> Int {
@@ -152,6 +160,13 @@ pub fn Order.set_budget(edit self, budget: Price) {
   claim @limits == Load { ..old @limits, price: budget } and @lines == old @lines
 
   @limits.price = budget
+}
+
+pub fn Order.set_limits(edit self, limits: Load) {
+  require @total.is_within(limits)
+  claim @limits == limits and @lines == old @lines
+
+  @limits = limits
 }
 
 // The money and the weight that are still free.

@@ -127,19 +127,34 @@ fn with_one_less(start: Basket, part: Size, tariff: Tariff) -> Basket? {
 // gets fewer exchanges, and needs fewer, since one pack is a small share of its order.
 const exchange_effort = 3_000_000
 
+// The parts to try exchanges on, the largest first, and round again until none of them helps.
+pub type Turns { largest_first: List<Size>, most: Int, taken: Int = 0, in_vain: Int = 0 }
+
+pub fn Turns.new(basket: Basket, tariff: Tariff, effort: Int) -> Turns {
+  costs = basket.order.lines.map(line => tariff.cost(line.supply.pack))
+  Turns {
+    largest_first: List.filled_by(costs.size, part => Size(part)).sorted_by(part => -costs[part]),
+    most: effort.ceil_div(max(basket.forecast.effort_to_try_all(), 1)),
+  }
+}
+
+pub fn Turns.next(edit self) -> Size? {
+  if @in_vain >= @largest_first.size or @taken >= @most { return none }
+  part = @largest_first[@taken % @largest_first.size]
+  @taken += 1
+  @in_vain += 1
+  part
+}
+
+pub fn Turns.note_improvement(edit self) { @in_vain = 0 }
+
 // Filling by value can pass over a large pack that no longer fits, or keep one that later purchases
-// made needless. This tries a pack more and a pack less of each part, the largest first.
+// made needless. This tries a pack more and a pack less of each part.
 fn improve_by_exchanges(edit basket: Basket, tariff: Tariff) {
   claim has_same_terms(basket.order, old basket.order)
 
-  costs = basket.order.lines.map(line => tariff.cost(line.supply.pack))
-  largest_first = List.filled_by(costs.size, part => Size(part)).sorted_by(part => -costs[part])
-  effort_per_turn = basket.forecast.effort_to_try_all()
-  var tried_in_vain = 0, turn = 0
-  while tried_in_vain < costs.size and turn * effort_per_turn < exchange_effort {
-    part = largest_first[turn % costs.size]
-    turn += 1
-    tried_in_vain += 1
+  var turns = Turns(basket, tariff, exchange_effort)
+  while turns.next() is some(part) {
     exchanges = [
       with_one_more(basket, part, tariff, :useful),
       with_one_more(basket, part, tariff, :wasted),
@@ -150,7 +165,7 @@ fn improve_by_exchanges(edit basket: Basket, tariff: Tariff) {
       if exchange is some(other)
           and other.forecast.availability() > basket.forecast.availability() + least_gain {
         basket = other
-        tried_in_vain = 0
+        turns.note_improvement()
       }
     }
   }

@@ -4,26 +4,35 @@ import ./basket { Basket, Surplus, Tariff, least_gain }
 import ./forecast { Stakes }
 import ./goal { Goals }
 import ./mine { Mine }
-import ./order { Load, Order, has_same_parts, no_limits }
+import ./order { Kilograms, Load, Money, Order, Weight, has_same_parts, no_limits }
 import ./search { Turns }
-
-// A basket that meets its goals, and has no pack that they don't need, unless it's free.
-data Candidate { basket: Basket, availability: F64 }
-
-fn Candidate.new(take basket: Basket) -> Candidate? {
-  basket.trim(no_limits.weight)
-  basket.set_budget(basket.order.total.price)
-  basket.fill(basket.forecast.present_stakes(), by_price)
-  if not basket.meets_goals() { return none }
-  Candidate { availability: basket.judged_availability(), basket }
-}
 
 const by_price = Tariff { per_price: 1, per_kilogram: 0 }
 
+// A basket that meets its goals, and has no pack that they don't need, unless it's free. It may be
+// over the allowance. Its limits let it get lighter if so, and otherwise cheaper.
+data Candidate { basket: Basket, availability: F64, allowance: Weight }
+
+fn Candidate.new(take basket: Basket, allowance: Weight) -> Candidate? {
+  basket.trim(allowance)
+  total = basket.order.total
+  if total.weight > allowance {
+    basket.set_limits(Load { ..no_limits, weight: total.weight })
+  } else {
+    basket.set_limits(Load { price: total.price, weight: allowance })
+    basket.fill(basket.forecast.present_stakes(), by_price)
+  }
+
+  if not basket.meets_goals() { return none }
+  Candidate { availability: basket.judged_availability(), basket, allowance }
+}
+
+fn Candidate.overweight(self) -> Kilograms { max(@basket.order.total.weight - @allowance, 0) }
+fn Candidate.rank(self) -> (Kilograms, Money) { (@overweight(), @basket.order.total.price) }
+
 fn Candidate.beats(self, other: Candidate) -> Bool {
-  price = @basket.order.total.price
-  price < other.basket.order.total.price
-    or (price == other.basket.order.total.price and @availability > other.availability + least_gain)
+  @rank() < other.rank()
+    or (@rank() == other.rank() and @availability > other.availability + least_gain)
 }
 
 // Returns whether `other` took its place.
@@ -46,58 +55,112 @@ fn all_year(basket: Basket) -> Stakes {
 fn as_it_stands(basket: Basket) -> Stakes { stakes_for(basket, 0) }
 
 // Stakes can be blind to a part of the year that the goals turn out to need.
-fn filled(start: Basket, stakes: Stakes, tariff: Tariff) -> Candidate? {
+fn filled(start: Basket, stakes: Stakes, tariff: Tariff, allowance: Weight) -> Candidate? {
   var basket = copy start
   if not (basket.fill_to_goals(stakes, tariff) or basket.fill_to_goals(all_year(start), tariff)) {
     return none
   }
 
-  Candidate(basket)
+  Candidate(basket, allowance)
 }
 
-fn with_one_more(start: Basket, part: Size, surplus: Surplus) -> Candidate? {
-  var basket = copy start
+fn Candidate.with_one_more(self, part: Size, surplus: Surplus) -> Candidate? {
+  var basket = copy @basket
   if not basket.squeeze_in(part, surplus) { return none }
-  Candidate(basket)
+  Candidate(basket, @allowance)
 }
 
-fn with_one_less(start: Basket, part: Size, tariff: Tariff) -> Candidate? {
-  if start.order.lines[part].optional_packs() == 0 { return none }
-  var basket = copy start
+fn Candidate.with_one_less(self, part: Size, tariff: Tariff) -> Candidate? {
+  if @basket.order.lines[part].optional_packs() == 0 { return none }
+  var basket = copy @basket
   basket.remove(part, 1)
-  if not basket.fill_to_goals(as_it_stands(start), tariff, except: part) { return none }
-  Candidate(basket)
+  if not basket.fill_to_goals(as_it_stands(@basket), tariff, except: part) { return none }
+  Candidate(basket, @allowance)
 }
 
 const exchange_effort = 1_000_000
 
-// Filling by value often ends on a pack that's far more than the goals needed. The candidate's
-// budget is what it costs, so no exchange makes it dearer.
-fn improve_by_exchanges(edit best: Candidate, tariff: Tariff) {
-  var turns = Turns(best.basket, tariff, exchange_effort)
+// Filling by value often ends on a pack that's far more than the goals needed.
+fn Candidate.improve_by_exchanges(edit self, tariff: Tariff) {
+  var turns = Turns(@basket, tariff, exchange_effort)
   while turns.next() is some(part) {
     exchanges = [
-      with_one_more(best.basket, part, :useful),
-      with_one_more(best.basket, part, :wasted),
-      with_one_less(best.basket, part, tariff),
+      @with_one_more(part, :useful),
+      @with_one_more(part, :wasted),
+      @with_one_less(part, tariff),
     ]
 
     for exchange in exchanges {
-      if best.keep_better(exchange) { turns.note_improvement() }
+      if @keep_better(exchange) { turns.note_improvement() }
     }
   }
 }
 
+fn unlimited_basket(mine: Mine, goals: Goals, order: Order) -> Basket {
+  var basket = Basket(mine, order, search.intervals_for(mine))
+  basket.set_limits(no_limits)
+  basket.set_goals(mine, goals)
+  basket
+}
+
 // The cheapest order found with both limits lifted. The limits of `essentials` make no difference.
 pub fn without_limits(mine: Mine, goals: Goals, essentials: Order) -> Order? {
-  var start = Basket(mine, essentials, search.intervals_for(mine))
-  start.set_limits(no_limits)
-  start.set_goals(mine, goals)
-  var best = try filled(start, all_year(start), by_price)
+  start = unlimited_basket(mine, goals, essentials)
+  var best = try filled(start, all_year(start), by_price, no_limits.weight)
   for _ in 0..2 {
-    if not best.keep_better(filled(start, as_it_stands(best.basket), by_price)) { break }
+    again = filled(start, as_it_stands(best.basket), by_price, no_limits.weight)
+    if not best.keep_better(again) { break }
   }
 
-  improve_by_exchanges(edit best, by_price)
+  best.improve_by_exchanges(by_price)
   best.basket.order
+}
+
+const balance_rounds = 5
+
+// Fills `start` with weight counting for as little as the allowance permits. Returns the tariff
+// that did best.
+fn Candidate.lighten(edit self, start: Basket) -> Tariff {
+  scale = @basket.order.total
+  var low = 0.0, high = 1.0, best_tariff = Tariff(scale, 0)
+  for _ in 0..balance_rounds {
+    money_share = (low + high) / 2
+    tariff = Tariff(scale, money_share)
+    attempt = filled(start, as_it_stands(@basket), tariff, @allowance)
+    fits = attempt is some(candidate) and candidate.overweight() == 0
+    if fits { low = money_share } else { high = money_share }
+    if @keep_better(attempt) { best_tariff = tariff }
+  }
+
+  best_tariff
+}
+
+// The cheapest order found within the limits of `essentials`. `lifted` is the one without limits,
+// and `known` is any that meets the goals within them.
+pub fn within_limits(
+  mine: Mine,
+  goals: Goals,
+  essentials: Order,
+  lifted: Order?,
+  known: Order?,
+) -> Order? {
+  limits = essentials.limits
+  if known is none and lifted is some(least) and least.total.price > limits.price { return none }
+  seeds = [lifted, known].filter_map(seed => {
+    Candidate(unlimited_basket(mine, goals, try seed), limits.weight)
+  })
+
+  var best = copy try seeds.first(), tariff = by_price
+  if best.overweight() > 0 {
+    tariff = best.lighten(unlimited_basket(mine, goals, essentials))
+  }
+
+  for other in seeds[1..] { best.keep_better(other) }
+
+  // The lifted order has had its exchanges already.
+  if best.overweight() > 0 or best.basket.order.lines != lifted?.lines {
+    best.improve_by_exchanges(tariff)
+  }
+
+  best.basket.order.under(limits)
 }

@@ -57,3 +57,52 @@ test "on small mines of every shape, the order is the cheapest one or close to i
 
   expect excesses.size <= 1
 }
+
+fn cheapest_within(mine: Mine, goals: Goals, limits: Load) -> Order? {
+  essentials = Order.of_essentials(mine.parts.map(part => part.supply), limits)
+  within_limits(mine, goals, essentials, without_limits(mine, goals, essentials), known: none)
+}
+
+test "a dearer pack is taken if the cheapest is too heavy" {
+  mine = mine_of(
+    ["Truck,1,"],
+    ["Belt,1,100,5,,,,", "Hose,1,60,20,,,,"],
+    ["Truck,Belt,1,2", "Truck,Hose,1,0.5"],
+  )
+
+  (limits, total) = each<(Load, Load?)>(
+    (Load { price: 60, weight: 20 }, Load { price: 60, weight: 20 }),
+    (Load { price: 100, weight: 19.999 }, Load { price: 100, weight: 5 }),
+    (Load { price: 99.99, weight: 19.999 }, none),
+    (Load { price: 1000, weight: 4.999 }, none),
+  )
+
+  expect cheapest_within(mine, Goals(mine, 40), limits)?.total == total
+}
+
+test "on small mines where weight runs out first, the order is nearly always the cheapest one" {
+  set_time_limit(120s)
+  asked = each(Asked.all)
+  var rng = random.new(u64(Int(asked))), too_heavy = 0, not_best = 0
+  for at in 0..120 {
+    // The cheaper a pack is, the more it weighs.
+    var mine = draw_mine(Shape.all[at % Shape.all.size], rng.between(3, 6), edit rng)
+    for edit part in mine.parts {
+      part.supply.pack.weight = Kilograms.units(70_000 - 10 * part.supply.pack.price.units)
+    }
+
+    limits = Load { ..draw_limits(mine, edit rng), price: 10_000 }
+
+    // Only the best few orders meet these goals.
+    outcomes = every_outcome(mine, limits).sorted_by(outcome => -outcome.figures.mine)
+    goals = draw_goals(outcomes[rng.below(min(outcomes.size, 3))].figures, asked, edit rng)
+    lifted = try without_limits(mine, goals, essentials_of(mine))
+    if lifted.total.weight <= limits.weight { continue }
+
+    too_heavy += 1
+    least = outcomes.filter(other => meets(other.figures, goals)).map(it => it.load.price).min()
+    if cheapest_within(mine, goals, limits)?.total.price != least { not_best += 1 }
+  }
+
+  expect too_heavy >= 15 and not_best <= 1
+}

@@ -169,6 +169,14 @@ pub fn Order.set_limits(edit self, limits: Load) {
   @limits = limits
 }
 
+// The same packs with other limits, if they fit.
+pub fn Order.under(self, limits: Load) -> Order? {
+  claim (result is not none) == @total.is_within(limits)
+  claim if result is some(order) { order.limits == limits and order.lines == @lines }
+
+  if @total.is_within(limits) { Order { ..self, limits } } else { none }
+}
+
 // The money and the weight that are still free.
 pub fn Order.room(self) -> Load {
   Load { price: @limits.price - @total.price, weight: @limits.weight - @total.weight }

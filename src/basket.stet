@@ -271,6 +271,14 @@ pub fn Basket.fill_to_goals(
   true
 }
 
+// Stakes can be blind to a part of the year that the goals turn out to need, so this goes on to
+// buy for all of it.
+pub fn Basket.reach_goals(edit self, own_stakes: Stakes, tariff: Tariff) -> Bool {
+  claim has_same_terms(@order, old @order)
+
+  @fill_to_goals(own_stakes, tariff) or @fill_to_goals(@forecast.full_own_stakes(), tariff)
+}
+
 // Removes the packs that make no difference at these stakes.
 pub fn Basket.remove_needless(edit self, stakes: Stakes) {
   claim has_same_terms(@order, old @order)
@@ -343,6 +351,14 @@ pub fn Basket.trim(edit self, allowance: Weight) {
   for resource in [Resource.weight, :money] { @shrink(Cut { resource, target, surplus: :useful }) }
 }
 
+// Removes packs until the order is within `target`. Returns false if too few can go.
+pub fn Basket.shrink_to(edit self, target: Load, surplus: Surplus, except: Size? = none) -> Bool {
+  claim has_same_terms(@order, old @order) and result == @order.total.is_within(target)
+
+  for resource in Resource.all { @shrink(Cut { resource, target, surplus }, except) }
+  @order.total.is_within(target)
+}
+
 // Removes other packs to add one of this part. Returns false if it still doesn't fit.
 pub fn Basket.squeeze_in(edit self, part: Size, surplus: Surplus) -> Bool {
   claim has_same_terms(@order, old @order)
@@ -358,7 +374,7 @@ pub fn Basket.squeeze_in(edit self, part: Size, surplus: Surplus) -> Bool {
     weight: @order.limits.weight - pack.weight,
   }
 
-  for resource in Resource.all { @shrink(Cut { resource, target, surplus }, except: part) }
+  _ = @shrink_to(target, surplus, except: part)
   @add(part, 1)
   @order.lines[part].packs > line.packs
 }

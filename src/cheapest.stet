@@ -43,24 +43,9 @@ fn Candidate.keep_better(edit self, take other: Candidate?) -> ignorable Bool {
   true
 }
 
-// Each machine's own stakes, if it's taken to be running for this many checkpoints.
-fn stakes_for(basket: Basket, run: Int) -> Stakes {
-  basket.forecast.own_stakes(basket.forecast.machine_weights.map(_ => run))
-}
-
-fn all_year(basket: Basket) -> Stakes {
-  stakes_for(basket, basket.forecast.demand.checkpoints.size)
-}
-
-fn as_it_stands(basket: Basket) -> Stakes { stakes_for(basket, 0) }
-
-// Stakes can be blind to a part of the year that the goals turn out to need.
 fn filled(start: Basket, stakes: Stakes, tariff: Tariff, allowance: Weight) -> Candidate? {
   var basket = copy start
-  if not (basket.fill_to_goals(stakes, tariff) or basket.fill_to_goals(all_year(start), tariff)) {
-    return none
-  }
-
+  if not basket.reach_goals(stakes, tariff) { return none }
   Candidate(basket, allowance)
 }
 
@@ -74,7 +59,10 @@ fn Candidate.with_one_less(self, part: Size, tariff: Tariff) -> Candidate? {
   if @basket.order.lines[part].optional_packs() == 0 { return none }
   var basket = copy @basket
   basket.remove(part, 1)
-  if not basket.fill_to_goals(as_it_stands(@basket), tariff, except: part) { return none }
+  if not basket.fill_to_goals(@basket.forecast.present_own_stakes(), tariff, except: part) {
+    return none
+  }
+
   Candidate(basket, @allowance)
 }
 
@@ -106,9 +94,9 @@ fn unlimited_basket(mine: Mine, goals: Goals, order: Order) -> Basket {
 // The cheapest order found with both limits lifted. The limits of `essentials` make no difference.
 pub fn without_limits(mine: Mine, goals: Goals, essentials: Order) -> Order? {
   start = unlimited_basket(mine, goals, essentials)
-  var best = try filled(start, all_year(start), by_price, no_limits.weight)
+  var best = try filled(start, start.forecast.full_own_stakes(), by_price, no_limits.weight)
   for _ in 0..2 {
-    again = filled(start, as_it_stands(best.basket), by_price, no_limits.weight)
+    again = filled(start, best.basket.forecast.present_own_stakes(), by_price, no_limits.weight)
     if not best.keep_better(again) { break }
   }
 
@@ -126,7 +114,7 @@ fn Candidate.lighten(edit self, start: Basket) -> Tariff {
   for _ in 0..balance_rounds {
     money_share = (low + high) / 2
     tariff = Tariff(scale, money_share)
-    attempt = filled(start, as_it_stands(@basket), tariff, @allowance)
+    attempt = filled(start, @basket.forecast.present_own_stakes(), tariff, @allowance)
     fits = attempt is some(candidate) and candidate.overweight() == 0
     if fits { low = money_share } else { high = money_share }
     if @keep_better(attempt) { best_tariff = tariff }

@@ -201,6 +201,12 @@ pub fn Forecast.own_stakes(self, runs: [Int]) -> Stakes {
   @weighted_stakes_if_running(@machine_weights.map(_ => 1.0), runs)
 }
 
+pub fn Forecast.present_own_stakes(self) -> Stakes { @own_stakes(@machine_weights.map(_ => 0)) }
+
+pub fn Forecast.full_own_stakes(self) -> Stakes {
+  @stakes_by(@machine_weights.map(_ => 1.0), (_, _) => 1)
+}
+
 fn Forecast.weighted_stakes_if_running(self, weights: [F64], runs: [Int]) -> Stakes {
   losses = @machine_losses()
   @stakes_by(weights, (machine, at) => {

@@ -3,8 +3,9 @@
 import ./basket { Basket, Surplus, Tariff, least_gain }
 import ./demand { TooManyFailures }
 import ./forecast { Stakes }
+import ./goal { Goals }
 import ./mine { Mine }
-import ./order { Load, Order, Price, Refusal, has_same_terms, minimums_fit }
+import ./order { Load, Order, Price, Refusal, has_same_terms, minimums_fit, no_limits }
 import ./rationing { Rationing }
 
 // The search can't see what happens between two checkpoints, so it wants as many as the report has.
@@ -111,7 +112,8 @@ fn with_one_more(start: Basket, part: Size, tariff: Tariff, surplus: Surplus) ->
   basket
 }
 
-// Spends one pack's money and weight on other parts. Returns none if the minimum needs every pack.
+// Spends one pack's money and weight on other parts. Returns none if a minimum or a floor can't do
+// without it.
 fn with_one_less(start: Basket, part: Size, tariff: Tariff) -> Basket? {
   claim if result is some(changed) { has_same_terms(changed.order, start.order) }
 
@@ -119,6 +121,11 @@ fn with_one_less(start: Basket, part: Size, tariff: Tariff) -> Basket? {
 
   var basket = copy start
   basket.remove(part, 1)
+  if not basket.meets_goals()
+      and not basket.fill_to_goals(start.forecast.present_own_stakes(), tariff, except: part) {
+    return none
+  }
+
   basket.fill(start.forecast.present_stakes(), tariff, except: part)
   basket
 }
@@ -161,9 +168,10 @@ fn improve_by_exchanges(edit basket: Basket, tariff: Tariff) {
       with_one_less(basket, part, tariff),
     ]
 
-    for exchange in exchanges {
-      if exchange is some(other)
-          and other.forecast.availability() > basket.forecast.availability() + least_gain {
+    for exchange in take exchanges {
+      var other = exchange else continue
+      if other.forecast.availability() > basket.forecast.availability() + least_gain
+          and other.meets_goals() {
         basket = other
         turns.note_improvement()
       }
@@ -198,4 +206,47 @@ pub fn choose_order(mine: Mine, limits: Load) -> Order fails Refusal | TooManyFa
   improve_by_exchanges(edit best.basket, tariff)
   tidy(edit best.basket, tariff)
   best.basket.order
+}
+
+// Adds what the floors lack, and makes room for it by removing what they can spare. Returns none if
+// that's too little.
+fn raised_to_floors(take basket: Basket, own_stakes: Stakes, tariff: Tariff) -> Basket? {
+  claim if result is some(raised) { has_same_terms(raised.order, (old basket).order) }
+
+  limits = basket.order.limits
+  basket.set_limits(no_limits)
+  if not basket.reach_goals(own_stakes, tariff) or not basket.shrink_to(limits, :useful) {
+    return none
+  }
+
+  basket.set_limits(limits)
+  basket.fill(basket.forecast.present_stakes(), tariff)
+  if basket.meets_goals() { basket } else { none }
+}
+
+// The most available order found that meets the floors. `least` is the cheapest that does, and
+// `plain` is the order made without them.
+pub fn choose_above_floors(mine: Mine, floors: Goals, least: Order, plain: Order) -> Order {
+  proved require has_same_terms(plain, least)
+  claim if succeeds { has_same_terms(result, least) }
+
+  var best = Basket(mine, least, intervals_for(mine))
+  best.set_goals(mine, floors)
+  var other = Basket(mine, plain, intervals_for(mine))
+  other.set_goals(mine, floors)
+
+  // Even the first may need raising, since a subpart can lower the forecast of a machine that's
+  // short of its assembly.
+  filled = best_fill(best)
+  tariff = Tariff(least.room(), filled.money_share)
+  stakes = best.forecast.present_own_stakes()
+  for basket in [filled.basket, other] {
+    raised = raised_to_floors(basket, stakes, tariff) else continue
+    if raised.forecast.availability() > best.forecast.availability() { best = raised }
+  }
+
+  improve_by_exchanges(edit best, tariff)
+  var tidied = copy best
+  tidy(edit tidied, tariff)
+  if tidied.meets_goals() { tidied.order } else { best.order }
 }

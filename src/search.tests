@@ -1,9 +1,11 @@
 import random { Rng }
+import ./cheapest
 import ./drawn_mines { Shape, draw_mine, draw_limits, load_of }
+import ./every_order { draw_goals, every_outcome, meets }
 import ./forecast { Forecast }
 import ./hand_order { best_by_hand, draw_hungry_mine, draw_short_limits }
 import ./order { Kilograms, Money, Price, Weight }
-import ./samples { example_mine, mine_of }
+import ./samples { example_mine, floors_header, mine_of }
 
 fn packs_for(mine: Mine, price: Price, weight: Weight) -> List<Int> {
   choose_order(mine, Load { price, weight }).lines.map(line => Int(line.packs))
@@ -294,4 +296,44 @@ test "the odds in the search's forecast are as few when machines share parts as 
   })
 
   expect odds[0] <= odds[1]
+}
+
+fn above_floors(mine: Mine, floors: Goals, limits: Load) -> Order? {
+  essentials = Order.of_essentials(mine.parts.map(part => part.supply), limits)
+  lifted = cheapest.without_limits(mine, floors, essentials)
+  least = try cheapest.within_limits(mine, floors, essentials, lifted, known: none)
+  choose_above_floors(mine, floors, least, choose_order(mine, limits))
+}
+
+test "a floor gives up its cheapest packs when their weight is worth more to the mine" {
+  mine = mine_of(
+    ["Truck,1,10,", "Fan,1,,42"],
+    ["Tire,1,10,10,,,,", "Belt,1,100,1,,,,", "Hose,1,60,20,,,,"],
+    ["Truck,Tire,1,5", "Fan,Belt,1,2", "Fan,Hose,1,0.5"],
+    floors_header,
+  )
+
+  order = try above_floors(mine, Goals(mine, none), Load { price: 150, weight: 31 })
+  expect order.lines.map(line => Int(line.packs)) == [3, 1, 0]
+}
+
+test "on small mines whose best order misses a floor, the order is the best one that meets it" {
+  set_time_limit(120s)
+  shape = each(Shape.flat, :tree, :diamond, :tangle)  // The others have one part at the top.
+  var rng = random.new(u64(Int(shape))), tried = 0
+  while tried < 10 {
+    mine = draw_mine(shape, rng.between(3, 6), edit rng)
+    if mine.machines.count(machine => not machine.parts.is_empty()) < 2 { continue }
+    limits = draw_limits(mine, edit rng)
+    outcomes = every_outcome(mine, limits)
+    floors = draw_goals(outcomes[rng.below(outcomes.size)].figures, :floors, edit rng)
+    if meets((try outcomes.max_by(other => other.figures.mine)).figures, floors) { continue }
+
+    tried += 1
+    found = Forecast(mine, 96, (try above_floors(mine, floors, limits)).stock()).figures()
+    expect meets(found, floors)
+    expect outcomes.all(
+      other => other.figures.mine < found.mine + 1e-6 or not meets(other.figures, floors)
+    )
+  }
 }

@@ -379,14 +379,23 @@ pub fn Basket.squeeze_in(edit self, part: Size, surplus: Surplus) -> Bool {
   @order.lines[part].packs > line.packs
 }
 
-// Removes packs to meet a lower budget, which has to cover the essential minimums, and spends
-// what's left of it. The order keeps its own limits.
-pub fn Basket.cut_to(edit self, budget: Price, surplus: Surplus) {
+// Spends what's left of a lower budget. The order keeps its own limits.
+pub fn Basket.fill_within(edit self, budget: Price, stakes: Stakes, money_share: F64) {
+  require @order.total.price <= budget
   claim has_same_terms(@order, old @order) and @order.total.price <= budget
 
   given = @order.limits.price
-  @shrink(Cut { resource: :money, target: Load { ..@order.limits, price: budget }, surplus })
   @order.set_budget(budget)
-  @fill(@forecast.present_stakes(), Tariff(@order.room(), 1))
+  @fill(stakes, Tariff(@order.room(), money_share))
   @order.set_budget(given)
+}
+
+// Removes packs to meet a lower budget, and spends what's left of it. Returns false if the minimums
+// and the goals can't spare enough.
+pub fn Basket.cut_to(edit self, budget: Price, surplus: Surplus) -> Bool {
+  claim has_same_terms(@order, old @order) and result == (@order.total.price <= budget)
+
+  if not @shrink_to(Load { ..@order.limits, price: budget }, surplus) { return false }
+  @fill_within(budget, @forecast.present_stakes(), money_share: 1)
+  true
 }

@@ -5,13 +5,14 @@
 import ./basket { Basket, Surplus }
 import ./demand { TooManyFailures }
 import ./forecast { Forecast, full_intervals }
+import ./goal { Figures, Goals }
 import ./mine { Mine }
 import ./order { Load, Order, Price, has_same_terms, minimums_fit_if_any_order_does }
 import ./search
 
 const steps = 10
 
-pub data Point { order: Order, availability: F64 }
+pub data Point { order: Order, figures: Figures }
 
 pub type Curve { pub readonly points: List<Point> }
   claim @points.size > 0 and rises(@points)
@@ -23,13 +24,13 @@ pub fn Curve.order(self) -> read Order { @points[@points.size - 1].order }
 spec fn rises(points: [Point]) -> Bool {
   every at in 1..points.size {
     points[at].order.total.price > points[at - 1].order.total.price
-      and points[at].availability > points[at - 1].availability
+      and points[at].figures.mine > points[at - 1].figures.mine
   }
 }
 
 // Whether `point` costs no more than `other`, and `other` gives no more availability.
 spec fn is_as_good(point: Point, other: Point) -> Bool {
-  point.order.total.price <= other.order.total.price and not other.availability > point.availability
+  point.order.total.price <= other.order.total.price and not other.figures.mine > point.figures.mine
 }
 
 // Keeps the candidates that give more availability than every cheaper one.
@@ -54,27 +55,53 @@ fn Curve.of(candidates: [Point]) -> Curve {
       at > 0 and best.order.total.price <= candidates[at - 1].order.total.price
     }
 
-    if points.last() is some(best) and not candidate.availability > best.availability { continue }
+    if points.last() is some(best) and not candidate.figures.mine > best.figures.mine { continue }
     points.push(candidate)
   }
 
   Curve { points }
 }
 
-fn cut_back(start: Basket, budget: Price) -> Basket {
-  claim has_same_terms(result.order, start.order) and result.order.total.price <= budget
+// Leaves out the candidates that miss a floor, and those that are dearer than one that reaches the
+// target.
+fn eligible(candidates: [Point], goals: Goals) -> List<Point> {
+  var points = List<Point>()
+  for candidate in candidates {
+    if not goals.floors_are_met(candidate.figures) { continue }
+    points.push(candidate)
+    if goals.target_is_reached(candidate.figures) { break }
+  }
 
-  options = Surplus.all.map(surplus => {
-    var basket = copy start
-    basket.cut_to(budget, surplus)
-    basket
-  })
-
-  options.max_by(basket => basket.forecast.availability()) else panic("Surplus has cases")
+  points
 }
 
-// Tries budgets in even steps from the essential minimums alone up to the order. The list of
-// failures is written out so that the curve can never come to refuse a plan.
+// The best order found for a budget between what `least` and `above` cost. Both meet the floors.
+fn cut_back(above: Basket, least: Basket, budget: Price) -> Basket {
+  proved require has_same_terms(above.order, least.order)
+  require least.order.total.price <= budget
+  claim has_same_terms(result.order, least.order) and result.order.total.price <= budget
+
+  var options = List<Basket>()
+  for surplus in Surplus.all {
+    var basket = copy above
+    if basket.cut_to(budget, surplus) and basket.meets_goals() { options.push(basket) }
+  }
+
+  // A dearer order can meet a floor with other packs than the cheapest does, and a cut can't change
+  // those.
+  if least.order.lines.any(line => line.optional_packs() > 0) {
+    var basket = copy least
+    basket.fill_within(budget, above.forecast.present_stakes(), money_share: 0.5)
+    if basket.meets_goals() { options.push(basket) }
+  }
+
+  best = options.max_by(basket => basket.forecast.availability()) else least
+  var rationed = search.rationed_within(least, budget, rival: best) else return best
+  if rationed.meets_goals() { rationed } else { best }
+}
+
+// The curve without goals, which starts from the essential minimums alone. The list of failures is
+// written out so that the curve can never come to refuse a plan.
 pub fn up_to(mine: Mine, order: Order) -> Curve fails TooManyFailures {
   // An Order keeps its own limits and minimums. This says that every point has the same ones.
   claim if succeeds {
@@ -87,10 +114,25 @@ pub fn up_to(mine: Mine, order: Order) -> Curve fails TooManyFailures {
     panic("an order covers its essentials")
   }
 
+  between(mine, Goals {}, essentials, order)
+}
+
+// Tries budgets in even steps from `least`, which meets the floors, up to `order`, which meets all
+// the goals.
+pub fn between(mine: Mine, goals: Goals, least: Order, order: Order) -> Curve
+    fails TooManyFailures {
+  proved require has_same_terms(least, order)
+  require least.total.price <= order.total.price
+  claim if succeeds {
+    every point in result.points { has_same_terms(point.order, order) }
+  }
+
   var forecast = Forecast(mine, full_intervals, order.stock())
-  var points: List<Point> = [Point { order, availability: forecast.availability() }]
+  var points: List<Point> = [Point { order, figures: forecast.figures() }]
   var basket = Basket(mine, order, search.intervals_for(mine))
-  bare = Basket(mine, essentials, search.intervals_for(mine))
+  var bare = Basket(mine, least, search.intervals_for(mine))
+  basket.set_goals(mine, goals.without_target())
+  bare.set_goals(mine, goals.without_target())
   for step in reverse 0..steps {
     invariant has_same_terms(basket.order, order)
     invariant every point in points { has_same_terms(point.order, order) }
@@ -101,15 +143,14 @@ pub fn up_to(mine: Mine, order: Order) -> Curve fails TooManyFailures {
       points[at].order.total.price < points[at - 1].order.total.price
     }
 
-    extra = (order.total.price - essentials.total.price).mul_div(step, steps, :down)
+    extra = (order.total.price - least.total.price).mul_div(step, steps, :down)
       else panic("a share is no more than the whole")
-    budget = essentials.total.price + extra
+    budget = least.total.price + extra
     if basket.order.total.price <= budget { continue }
-    basket = cut_back(basket, budget)
-    if search.rationed_within(bare, budget, rival: basket) is some(better) { basket = better }
+    basket = cut_back(basket, bare, budget)
     forecast.restock(basket.order.stock())
-    points.push(Point { order: basket.order, availability: forecast.availability() })
+    points.push(Point { order: basket.order, figures: forecast.figures() })
   }
 
-  Curve.of(points.reversed())
+  Curve.of(eligible(points.reversed(), goals))
 }

@@ -1,7 +1,8 @@
 import random
 import ./drawn_mines { Shape, draw_limits, draw_mine }
 import ./hand_order { best_by_hand, draw_hungry_mine, draw_short_limits }
-import ./samples { example_mine, mine_of }
+import ./order { no_limits }
+import ./samples { example_mine, floors_header, mine_of }
 
 test "the curve rises from the essentials to the order, close to what each budget would buy" {
   mine = example_mine()
@@ -14,13 +15,13 @@ test "the curve rises from the essentials to the order, close to what each budge
   for at in 1..points.size {
     expect points[at].order.total.price > points[at - 1].order.total.price
       and points[at].order.total.is_within(limits)
-    expect points[at].availability > points[at - 1].availability
+    expect points[at].figures.mine > points[at - 1].figures.mine
   }
 
   for point in [points[1], points[4], points[7]] {
     searched = search.choose_order(mine, Load { ..limits, price: point.order.total.price })
     expect (
-      Forecast(mine, full_intervals, searched.stock()).availability() - point.availability
+      Forecast(mine, full_intervals, searched.stock()).availability() - point.figures.mine
     ).abs() < 0.01
   }
 }
@@ -50,7 +51,7 @@ test "each point's figure is its own order's forecast, and the last is as good a
     mine = draw_mine(shape, rng.between(3, 7), edit rng)
     searched = search.choose_order(mine, draw_limits(mine, edit rng))
     curve = up_to(mine, searched)
-    for point in curve.points { expect point.availability == forecast_for(mine, point.order) }
+    for point in curve.points { expect point.figures.mine == forecast_for(mine, point.order) }
     expect forecast_for(mine, curve.order()) >= forecast_for(mine, searched)
   }
 }
@@ -66,7 +67,7 @@ test "a point far below the order shares its money between supplies that can't l
   points = up_to(mine, search.choose_order(mine, Load { price: 1_100_000, weight: 0 })).points
   expect points.size == 11
   for point in points {
-    expect point.availability > min(F64(point.order.total.price) / 1e6, 1) - 0.025
+    expect point.figures.mine > min(F64(point.order.total.price) / 1e6, 1) - 0.025
   }
 }
 
@@ -79,7 +80,35 @@ test "on mines that can't afford a year's supplies, each point is about as good 
     limits = draw_short_limits(mine, edit rng)
     for point in up_to(mine, search.choose_order(mine, limits)).points {
       by_hand = best_by_hand(mine, Load { ..limits, price: point.order.total.price })
-      expect point.availability > by_hand - 0.03
+      expect point.figures.mine > by_hand - 0.03
     }
   }
+}
+
+fn order_of(mine: Mine, packs: [Int]) -> Order {
+  var order = Order.of_essentials(mine.parts.map(part => part.supply), no_limits)
+  for part, count in packs { order.add(part, count) }
+  order
+}
+
+fn packs_of(curve: Curve) -> List<List<Int>> {
+  curve.points.map(point => point.order.lines.map(line => Int(line.packs)))
+}
+
+test "the curve runs from the cheapest way to meet a floor, though the order meets it another way" {
+  mine = mine_of(
+    ["Truck,1,10,", "Fan,1,,42"],
+    ["Tire,1,20,1,,,,", "Belt,1,100,1,,,,", "Hose,1,60,1,,,,"],
+    ["Truck,Tire,1,5", "Fan,Belt,1,2", "Fan,Hose,1,0.5"],
+    floors_header,
+  )
+
+  curve = between(mine, Goals(mine, none), order_of(mine, [0, 0, 1]), order_of(mine, [2, 1, 0]))
+  expect packs_of(curve) == [[0, 0, 1], [1, 0, 1], [2, 0, 1], [3, 0, 1]]
+}
+
+test "the curve ends at the first point that reaches the target" {
+  mine = mine_of(["Truck,1,"], ["Belt,1,10,1,,,,"], ["Truck,Belt,1,1"])
+  curve = between(mine, Goals(mine, 97.67), order_of(mine, [0]), order_of(mine, [5]))
+  expect packs_of(curve) == [[0], [1], [2]]
 }

@@ -36,6 +36,11 @@ pub fn Goals.floors_are_met(self, figures: Figures) -> Bool {
   true
 }
 
+// This is false if there's no target.
+pub fn Goals.target_is_reached(self, figures: Figures) -> Bool {
+  @target is not none and is_met(@target, figures.mine)
+}
+
 pub fn Goals.are_met(self, figures: Figures) -> Bool {
   is_met(@target, figures.mine) and @floors_are_met(figures)
 }

@@ -74,8 +74,8 @@ fn curve_table(points: [Point]) -> Text {
     rows.push([
       money(point.order.total.price),
       weight_cell(point.order.total.weight),
-      percent(point.availability),
-      bar(point.availability),
+      percent(point.figures.mine),
+      bar(point.figures.mine),
     ])
   }
 

@@ -70,6 +70,7 @@ const exchange_effort = 1_000_000
 
 // Filling by value often ends on a pack that's far more than the goals needed.
 fn Candidate.improve_by_exchanges(edit self, tariff: Tariff) {
+  if @basket.order.lines.all(line => line.optional_packs() == 0) { return }
   var turns = Turns(@basket, tariff, exchange_effort)
   while turns.next() is some(part) {
     exchanges = [

@@ -14,11 +14,16 @@ const steps = 10
 
 pub data Point { order: Order, figures: Figures }
 
+pub fn Point.new(mine: Mine, take order: Order) -> Point {
+  Point { figures: Forecast(mine, full_intervals, order.stock()).figures(), order }
+}
+
 pub type Curve { pub readonly points: List<Point> }
   claim @points.size > 0 and rises(@points)
 
 // The order to place.
-pub fn Curve.order(self) -> read Order { @points[@points.size - 1].order }
+pub fn Curve.order(self) -> read Order { @last().order }
+pub fn Curve.last(self) -> read Point { @points[@points.size - 1] }
 
 // Each point costs more than the one before, and gives more availability.
 spec fn rises(points: [Point]) -> Bool {
@@ -100,6 +105,17 @@ fn cut_back(above: Basket, least: Basket, budget: Price) -> Basket {
   if rationed.meets_goals() { rationed } else { best }
 }
 
+// The essential minimums alone, for the same parts and limits.
+pub fn essentials_of(order: Order) -> Order {
+  claim has_same_terms(result, order)
+
+  Order.of_essentials(order.lines.map(line => line.supply), order.limits) catch _ {
+    // The order itself meets the minimums within its limits, so this is never reached.
+    prove false by { minimums_fit_if_any_order_does(order.lines, order.limits) }
+    panic("an order covers its essentials")
+  }
+}
+
 // The curve without goals, which starts from the essential minimums alone. The list of failures is
 // written out so that the curve can never come to refuse a plan.
 pub fn up_to(mine: Mine, order: Order) -> Curve fails TooManyFailures {
@@ -108,13 +124,7 @@ pub fn up_to(mine: Mine, order: Order) -> Curve fails TooManyFailures {
     every point in result.points { has_same_terms(point.order, order) }
   }
 
-  essentials = Order.of_essentials(order.lines.map(line => line.supply), order.limits) catch _ {
-    // The order itself meets the minimums within its limits, so this is never reached.
-    prove false by { minimums_fit_if_any_order_does(order.lines, order.limits) }
-    panic("an order covers its essentials")
-  }
-
-  between(mine, Goals {}, essentials, order)
+  between(mine, Goals {}, essentials_of(order), order)
 }
 
 // Tries budgets in even steps from `least`, which meets the floors, up to `order`, which meets all

@@ -1,29 +1,43 @@
-// spares FOLDER --budget AMOUNT --weight KG
+// spares FOLDER --budget AMOUNT --weight KG [--target PERCENT]
 import cli
 import io
 import system
-import ./curve
 import ./demand { TooManyFailures }
+import ./goal { Goal, Goals }
 import ./input { InputError, Sheet }
 import ./mine { Mine }
 import ./order { Load, Order, Price, Refusal, Weight, minimums_fit }
+import ./plan { OutOfReach }
 import ./report
-import ./search
 
 // Chooses the spare parts to ship to a mine for a whole year.
+//
+// The essential minimums come first, and then each floor: the least availability for a kind of
+// machine, from the optional column floor_percent in machines.csv. What's left goes where it buys
+// the mine the most availability. With a target, the order is instead the cheapest that reaches it.
+//
+// A floor or a target is above 0 and at most 100, with up to two decimals. It's met if the printed
+// figure is at least as high. If no order is found that meets these goals within both limits,
+// there's no report and the exit code is 4. The message says what budget and weight would be
+// enough.
 data Options {
   folder: cli.File,  // holds machines.csv, parts.csv and uses.csv
   budget: Price,     // the most that the order may cost
   weight: Weight,    // the most that the order may weigh
+  target: Goal?,     // the availability to get the mine, as cheaply as possible
 }
 
 Options is cli.Cli {
-  folder as "FOLDER", budget as "--budget AMOUNT", weight as "--weight KG"
+  folder as "FOLDER",
+  budget as "--budget AMOUNT",
+  weight as "--weight KG",
+  target as "--target PERCENT"
 }
 
 const exit_refused: u8 = 1
 const exit_bad_input: u8 = 2
 const exit_output_lost: u8 = 3
+const exit_out_of_reach: u8 = 4
 
 fn read_sheet(folder: Path, sheet: Sheet) -> Text { io.read_text("{folder}/{sheet.file_name}") }
 
@@ -49,7 +63,7 @@ spec fn limits_of(options: Options) -> Load {
 
 fn main() -> u8 {
   // The report is of the mine in the folder, and of orders that were made for it.
-  claim before report.of_plan(reported_mine, reported_curve) {
+  claim before report.of_plan(reported_mine, reported_curve, _) {
     any cli.read<Options>(_, _, _, _, _) returned options {
       any read_mine(folder) returned mine {
         folder == options.folder.path()
@@ -62,7 +76,8 @@ fn main() -> u8 {
   // Apart from --help, that report is all that's ever printed.
   claim never uses Stdout except [io.write_stdout, cli.read, cli.report]
   claim before io.write_stdout(output) {
-    io.write_stdout never called and any report.of_plan(_, _) returned text { output == text.bytes }
+    io.write_stdout never called
+      and any report.of_plan(_, _, _) returned text { output == text.bytes }
   }
 
   // The plan is refused exactly when the minimums don't fit.
@@ -92,11 +107,17 @@ fn main() -> u8 {
   }
 
   limits = Load { price: options.budget, weight: options.weight }
-  text = report.of_plan(mine, curve.up_to(mine, search.choose_order(mine, limits))) catch e {
+  goals = Goals(mine, options.target)
+  text = report.of_plan(mine, plan.make(mine, limits, goals), goals.target) catch e {
     match e {
       Refusal(refusal) => {
         io.print_error("spares: the plan is refused: {report.of_refusal(mine, limits, refusal)}")
         return exit_refused
+      }
+      OutOfReach(missed) => {
+        advice = report.of_missed_goals(mine, goals, missed)
+        io.print_error("spares: the goals are out of reach\n{advice}")
+        return exit_out_of_reach
       }
       TooManyFailures(error) => {
         return stop(exit_bad_input, "uses.csv: \"{error.part}\" fails over a billion times a year")

@@ -3,7 +3,7 @@ import random
 import server/scenarios { CommandResult, run_command, write_file }
 import ./audit { audit_refusal, audit_report }
 import ./drawn_mines { Shape, draw_limits, draw_mine, essential_load, files_of }
-import ./samples { machines_header, parts_header, uses_header }
+import ./samples { floors_header, machines_header, parts_header, uses_header }
 
 const machines = machines_header + "Truck,2,\n"
 const parts = parts_header + "Pump,1,1000,40,,,10,\nSeal,5,50,0.5,1,,,\nMask,4,200,3,1,6,,\n"
@@ -213,6 +213,13 @@ test "a wrong command line exits with 2" with scenarios {
     "mine --budget -1 --weight 1",
     "mine --budget 1.001 --weight 1",
     "mine --budget 1 --weight lots",
+    "mine --target 95",
+    "mine --budget 1500 --weight 100 --target 0",
+    "mine --budget 1500 --weight 100 --target -1",
+    "mine --budget 1500 --weight 100 --target 100.01",
+    "mine --budget 1500 --weight 100 --target 95.001",
+    "mine --budget 1500 --weight 100 --target 95%",
+    "mine --budget 1500 --weight 100 --target=",
     "nowhere --budget 1 --weight 1",
   )
 
@@ -245,5 +252,149 @@ test "points out machines and parts that uses.csv leaves out" with scenarios {
       No failure calls for Fan\u{fffd}belt, so none is ordered.
 
       """
+  })
+}
+
+// Goals.
+
+// Runs the command on these files. Only the first comes with its own header.
+fn run_on(machine_file: Str, part_rows: Str, use_rows: Str, options: Str) -> CommandResult {
+  write_file("mine/machines.csv", machine_file)
+  write_file("mine/parts.csv", parts_header + part_rows)
+  write_file("mine/uses.csv", uses_header + use_rows)
+  run_command("mine {options}")
+}
+
+fn printed(report: [u8]) -> CommandResult { CommandResult { stdout: report.utf8_lossy() } }
+
+fn run_on_truck_and_generator(machine_file: Str, options: Str) -> CommandResult {
+  part_rows = "Tire,1,100,10,,,,\nBrush,1,100,2,,,,\n"
+  run_on(machine_file, part_rows, "Truck,Tire,1,3\nGenerator,Brush,1,1\n", options)
+}
+
+const floor_report: [u8] = embed "../test/floor.out"
+
+test "a floor is met first, and the rest goes to the more important machine" with scenarios {
+  with_mine(() => {
+    kinds = floors_header + "Truck,1,5,\nGenerator,1,,95\n"
+    expect run_on_truck_and_generator(kinds, "--budget 400 --weight 100") == printed(floor_report)
+  })
+}
+
+const target_report: [u8] = embed "../test/target.out"
+
+test "a target is met by a figure that rounds up to it" with scenarios {
+  with_mine(() => {
+    kinds = machines_header + "Truck,1,5\nGenerator,1,\n"
+    expect run_on_truck_and_generator(kinds, "--budget 5000 --weight 500 --target 85")
+      == printed(target_report)
+  })
+}
+
+const floors_and_target: [u8] = embed "../test/floors_and_target.out"
+
+test "the most available of the cheapest orders meets minimums, floors and a target"
+    with scenarios {
+  with_mine(() => {
+    expect printed(floors_and_target) == run_on(
+      floors_header + "Truck,2,,\nMill,1,,90\nPump,1,,92.5\n",
+      "Tire,2,300,20,1,,,\nLiner,1,300,50,1,2,,\nMotor,1,300,30,,,60,20\n",
+      "Truck,Tire,1,2\nMill,Liner,1,0.5\nPump,Motor,1,2\n",
+      "--budget 5000 --weight 500 --target 93",
+    )
+  })
+}
+
+const cheapest_pack: [u8] = embed "../test/cheapest_pack.out"
+const lighter_pack: [u8] = embed "../test/lighter_pack.out"
+
+test "a target takes the cheapest pack that's enough and fits the allowance" with scenarios {
+  (allowance, report) = each((100, cheapest_pack), (19, lighter_pack))
+  with_mine(() => {
+    expect printed(report) == run_on(
+      machines_header + "Truck,1,\n",
+      "Belt,1,100,5,,,,\nHose,1,60,20,,,,\n",
+      "Truck,Belt,1,2\nTruck,Hose,1,0.5\n",
+      "--budget 1000 --weight {allowance} --target 40",
+    )
+  })
+}
+
+const enough_stock: [u8] = embed "../test/enough_stock.out"
+
+test "nothing is ordered if the stock meets the target, even if it's free" with scenarios {
+  with_mine(() => {
+    expect printed(enough_stock) == run_on(
+      floors_header + "Truck,1,,90\n",
+      "Belt,1,{each(100, 0)},5,2,,,\n",
+      "Truck,Belt,1,1\n",
+      "--budget 1000 --weight 100 --target 95",
+    )
+  })
+}
+
+test "goals that are out of reach exit with 4, and say what would be enough" with scenarios {
+  with_mine(() => {
+    kinds = floors_header + "Truck,1,5,90\nGenerator,1,,99\n"
+    (target, missed, cost, weight) = each(
+      ("", "", 700, 46),
+      ("--target 96.86", "", 800, 56),
+      ("--target 96.87", "  The target is 96.87%, and the mine gets 96.86%.\n", 800, 56),
+    )
+
+    expect run_on_truck_and_generator(kinds, "--budget 600 --weight 100 {target}")
+      == CommandResult {
+        exit_code: 4,
+        stderr: """
+          spares: the goals are out of reach
+          The order made without goals misses these:
+          {missed}  The floor for Generator is 99.00%, and it gets 89.64%.
+          With both limits lifted, the cheapest order found that meets every goal costs {cost}.00 and weighs {weight} kg.
+
+          """,
+      }
+
+    expect run_on_truck_and_generator(kinds, "--budget {cost} --weight {weight} {target}").exit_code
+      == 0
+  })
+}
+
+test "says so if no order is found even with the limits lifted" with scenarios {
+  with_mine(() => {
+    result = run_on(
+      machines_header + "Truck,1,\n",
+      "Belt,1,92233720368547758.07,1,,,,\n",
+      "Truck,Belt,1,1\n",
+      "--budget 10 --weight 10 --target 95",
+    )
+
+    expect result.exit_code == 4 and result.stdout == ""
+    expect result.stderr.ends_with("no order was found that meets every goal.\n")
+  })
+}
+
+test "minimums that don't fit are refused before the goals are looked at" with scenarios {
+  with_mine(() => {
+    refusal = run_command("mine --budget 399 --weight 6")
+    write_file("mine/machines.csv", floors_header + "Truck,2,,99\n")
+    expect refusal.exit_code == 1
+      and run_command("mine --budget 399 --weight 6 --target 99") == refusal
+  })
+}
+
+test "a column of blank floors changes nothing" with scenarios {
+  with_mine(() => {
+    write_file("mine/machines.csv", floors_header + "Truck,2,,\n")
+    expect run_command("mine --budget 1500 --weight 100") == printed(expected_plan)
+  })
+}
+
+test "a floor that's out of range exits with 2" with scenarios {
+  with_mine(() => {
+    kinds = floors_header + "Truck,1,5,\nGenerator,1,,100.5\n"
+    expect run_on_truck_and_generator(kinds, "--budget 400 --weight 100") == CommandResult {
+      exit_code: 2,
+      stderr: "spares: machines.csv: floor_percent: must be above 0 and at most 100, on line 3\n",
+    }
   })
 }

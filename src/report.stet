@@ -4,13 +4,15 @@ import unicode { Align }
 import ./causes
 import ./curve { Curve, Point }
 import ./forecast { Forecast, full_intervals }
+import ./goal { Goal, Goals }
 import ./mine { Mine }
 import ./order { Kilograms, Line, Load, Money, Order, Refusal, landed }
+import ./plan { OutOfReach }
 
 fn money(amount: Money) -> Text { amount.text().with_commas() }
 fn kilograms(weight: Kilograms) -> Text { weight.text().without_trailing_zeros().with_commas() }
 fn weight_cell(weight: Kilograms) -> Text { weight.text().with_commas() }
-fn percent(share: F64) -> Text { "{(share * 100).to_fixed(2)}%" }
+fn percent(share: F64) -> Text { "{goal.rounded(share)}%" }
 
 // The first `text_columns` are aligned left, and the rest, which are numbers, right.
 fn table_of(headings: [Str], rows: [List<Text>], text_columns: Int = 1) -> Text {
@@ -21,10 +23,11 @@ fn table_of(headings: [Str], rows: [List<Text>], text_columns: Int = 1) -> Text 
   unicode.format_table(lines, alignments)
 }
 
-fn summary(order: Order, without: Forecast, planned: Forecast) -> Text {
+fn summary(order: Order, without: Forecast, planned: Forecast, target: Goal?) -> Text {
+  target_line = if target is some(goal) { "Target        {goal}%\n" } else { "" }
   """
     Availability  {percent(planned.availability())}, against {percent(without.availability())} with no order
-    Cost          {money(order.total.price)} of {money(order.limits.price)}
+    {target_line}Cost          {money(order.total.price)} of {money(order.limits.price)}
     Weight        {kilograms(order.total.weight)} of {kilograms(order.limits.weight)} kg
 
     """
@@ -58,7 +61,15 @@ fn machine_table(mine: Mine, without: Forecast, planned: Forecast) -> Text {
     rows.push([machine.name, machine.count.with_commas(), percent(before[at]), percent(after[at])])
   }
 
-  table_of(["Machine", "Count", "No order", "This order"], rows)
+  var headings: List<Str> = ["Machine", "Count", "No order", "This order"]
+  if mine.machines.any(machine => machine.floor is not none) {
+    headings.insert(2, "Floor")
+    for at, edit row in rows {
+      row.insert(2, if mine.machines[at].floor is some(floor) { "{floor}%" } else { "" })
+    }
+  }
+
+  table_of(headings, rows)
 }
 
 // The length of the bar for 100%.
@@ -129,14 +140,14 @@ fn warnings(mine: Mine, planned: Forecast) -> List<Text> {
 }
 
 // Describes the order that the curve ends at.
-pub fn of_plan(mine: Mine, curve: Curve) -> Text {
+pub fn of_plan(mine: Mine, curve: Curve, target: Goal? = none) -> Text {
   spec placed = curve.points[curve.points.size - 1].order
-  claim before summary(shown, _, _) { shown == placed }
+  claim before summary(shown, _, _, _) { shown == placed }
   claim before order_table(_, shown, _) { shown == placed }
   claim before curve_table(shown) { identical(shown, curve.points) }
 
   // Both of the summary's forecasts count the stock at the mine.
-  claim before summary(_, without, planned) {
+  claim before summary(_, without, planned, _) {
     without.stock == mine.parts.map(part => Int(part.supply.on_hand))
       and planned.stock == placed.lines.map(line => landed(line))
   }
@@ -145,7 +156,7 @@ pub fn of_plan(mine: Mine, curve: Curve) -> Text {
   without = Forecast(mine, full_intervals, mine.parts.map(part => Int(part.supply.on_hand)))
   planned = Forecast(mine, full_intervals, order.stock())
   var sections: List<Text> = [
-    summary(order, without, planned),
+    summary(order, without, planned, target),
     "ORDER\n{order_table(mine, order, planned)}",
     "AVAILABILITY BY MACHINE\n{machine_table(mine, without, planned)}",
     "AVAILABILITY AGAINST SPENDING\n{curve_table(curve.points)}",
@@ -186,4 +197,27 @@ pub fn of_refusal(mine: Mine, limits: Load, refusal: Refusal) -> Text {
 
   listing = table_of(["Part", "Packs", "Cost", "kg"], rows)
   "the essential minimums {reasons.join(", and ")}\n{listing.trim_end()}"
+}
+
+// Says which goals the order made without them misses, and what it would take to meet them all.
+pub fn of_missed_goals(mine: Mine, goals: Goals, missed: OutOfReach) -> Text {
+  var lines: List<Text> = ["The order made without goals misses these:"]
+  if goals.target is some(target) and not goal.is_met(target, missed.plain.mine) {
+    lines.push("  The target is {target}%, and the mine gets {percent(missed.plain.mine)}.")
+  }
+
+  for at, machine in mine.machines {
+    share = missed.plain.machines[at]
+    if goals.floors[at] is some(floor) and not goal.is_met(floor, share) {
+      lines.push("  The floor for {machine.name} is {floor}%, and it gets {percent(share)}.")
+    }
+  }
+
+  lines.push(match missed.needed {
+    some(load) => "With both limits lifted, the cheapest order found that meets every goal "
+      + "costs {money(load.price)} and weighs {kilograms(load.weight)} kg."
+    none => "Even with both limits lifted, no order was found that meets every goal."
+  })
+
+  lines.map(line => printf.replace_control_chars(line)).join("\n")
 }

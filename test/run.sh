@@ -24,3 +24,19 @@ grep -q 'the plan is refused' err
 code=0
 "$PROGRAM" "$example" --budget 400000 --weight 20000 > /dev/full 2> err || code=$?
 test "$code" = 3
+
+# The ticket for goals asks for at most 182,000, and at least 94.5%. README.md quotes both figures.
+"$PROGRAM" "$example" --budget 250000 --weight 12000 --target 95 > out
+grep -q '^Availability  95\.00%' out
+grep -q '^Cost  *179,500\.00 ' out
+
+mkdir floored
+cp "$example"/parts.csv "$example"/uses.csv floored
+sed '1s/$/,floor_percent/; 1!s/$/,/; /^Ball mill/s/$/98/' "$example"/machines.csv > floored/machines.csv
+"$PROGRAM" floored --budget 250000 --weight 12000 > out
+grep -q '^Availability  94\.80%' out
+grep -q '^Ball mill  *1  *98\.00%  *35\.29%  *98\.39%' out
+
+"$PROGRAM" --help > out
+grep -q floor_percent out
+grep -q -e '--target PERCENT' out

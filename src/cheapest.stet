@@ -2,9 +2,10 @@
 // and then trying exchanges on the best.
 import ./basket { Basket, Surplus, Tariff, least_gain }
 import ./forecast { Stakes }
-import ./goal { Goals }
+import ./goal { Goal, Goals }
 import ./mine { Mine }
-import ./order { Kilograms, Load, Money, Order, Weight, has_same_parts, no_limits }
+import ./order { Kilograms, Load, Money, Order, Price, Weight, has_same_parts, no_limits }
+import ./rationing { Rationing }
 import ./search { Turns }
 
 const by_price = Tariff { per_price: 1, per_kilogram: 0 }
@@ -92,10 +93,44 @@ fn unlimited_basket(mine: Mine, goals: Goals, order: Order) -> Basket {
   basket
 }
 
+// The share of the year to buy for: the goal, and this `margin` of the rest.
+fn aim_for(goal: Goal?, margin: F64) -> F64 {
+  share = F64(goal else return 0) / 100
+  share + (1 - share) * margin
+}
+
+// The stakes if the machines ran just long enough for the goals, and those that are cheapest to
+// run gave what the target still lacks.
+fn rationed_stakes(start: Basket, goals: Goals, budget: Price, margin: F64) -> Stakes {
+  floor_runs = goals.floors.map(floor => {
+    var run = 0, share = 0.0
+    for checkpoint in start.forecast.demand.checkpoints {
+      if share >= aim_for(floor, margin) { break }
+      run += 1
+      share += checkpoint.weight
+    }
+
+    run
+  })
+
+  var basket = copy start
+  basket.set_budget(budget)
+  start.forecast.own_stakes(Rationing(basket, floor_runs).runs_for(aim_for(goals.target, margin)))
+}
+
 // The cheapest order found with both limits lifted. The limits of `essentials` make no difference.
 pub fn without_limits(mine: Mine, goals: Goals, essentials: Order) -> Order? {
   start = unlimited_basket(mine, goals, essentials)
   var best = try filled(start, start.forecast.full_own_stakes(), by_price, no_limits.weight)
+
+  // That bought for the whole year, which is wasteful if the goals let machines stop for good.
+  if best.basket.forecast.stopped_share() >= search.ration_tolerance {
+    for margin in [0.0, 0.1] {
+      stakes = rationed_stakes(start, goals, best.basket.order.total.price, margin)
+      best.keep_better(filled(start, stakes, by_price, no_limits.weight))
+    }
+  }
+
   for _ in 0..2 {
     again = filled(start, best.basket.forecast.present_own_stakes(), by_price, no_limits.weight)
     if not best.keep_better(again) { break }

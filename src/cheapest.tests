@@ -3,7 +3,7 @@ import ./drawn_mines { Shape, draw_limits, draw_mine }
 import ./every_order { Asked, draw_goals, every_outcome, meets }
 import ./forecast { Forecast, full_intervals }
 import ./goal { Goal }
-import ./samples { mine_of }
+import ./samples { floors_header, mine_of }
 
 fn essentials_of(mine: Mine) -> Order {
   Order.of_essentials(mine.parts.map(part => part.supply), no_limits)
@@ -105,4 +105,18 @@ test "on small mines where weight runs out first, the order is nearly always the
   }
 
   expect too_heavy >= 15 and not_best <= 1
+}
+
+test "when supplies needn't last the year, they go to the floor and then to the cheapest machine" {
+  set_time_limit(120s)
+  mine = mine_of(
+    ["Crusher,1,,20", "Mill,1,,", "Kiln,1,,"],
+    ["Liner,1,30,0,,,,", "Ball,1,1,0,,,,", "Bit,1,50,0,,,,", "Brick,1,4,0,,,,"],
+    ["Crusher,Liner,1,10000", "Mill,Ball,1,50000", "Mill,Bit,1,1000", "Kiln,Brick,1,50000"],
+    floors_header,
+  )
+
+  // A fifth of a year of the crusher costs 60,000, and seven tenths of the mill 70,000.
+  order = try without_limits(mine, Goals(mine, 30), essentials_of(mine))
+  expect order.total.price < 132_000
 }

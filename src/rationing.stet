@@ -66,9 +66,11 @@ pub type Rationing {
   // The best value first, up to the one that goes over a limit.
   extensions: List<Extension>,
   machine_count: Size,
+  first_count: Int,  // how many of them go to the first runs
 }
 
-pub fn Rationing.new(basket: Basket) -> Rationing {
+// Each kind of machine gets any `first_runs` checkpoints before the rest, whatever they cost.
+pub fn Rationing.new(basket: Basket, first_runs: [Int] = []) -> Rationing {
   checkpoints = basket.forecast.demand.checkpoints
   weights = basket.forecast.machine_weights
   parts = parts_by_machine(basket)
@@ -76,6 +78,7 @@ pub fn Rationing.new(basket: Basket) -> Rationing {
   var runs = List.filled(weights.size, 0), running = List.filled_by(weights.size, at => Size(at))
   while spent.larger_share() <= 1 {
     position = running.find_min_by(machine => {
+      if runs[machine] < (first_runs.get(machine) else 0) { return -1.0 }
       next = checkpoints[runs[machine]]
       cost_to_last(rations, parts[machine], next.day).larger_share() / weights[machine]
         / next.weight
@@ -90,7 +93,7 @@ pub fn Rationing.new(basket: Basket) -> Rationing {
     if runs[machine] == checkpoints.size { _ = running.remove(position) }
   }
 
-  Rationing { extensions, machine_count: weights.size }
+  Rationing { extensions, machine_count: weights.size, first_count: first_runs.sum() }
 }
 
 // About the most availability that the limits could buy, if parts failed like clockwork.
@@ -99,8 +102,8 @@ pub fn Rationing.reach(self) -> F64 { @extensions.sum(extension => extension.gai
 // For how many checkpoints each kind of machine should run, to reach this availability cheaply.
 pub fn Rationing.runs_for(self, aim: F64) -> List<Int> {
   var runs = List.filled(@machine_count, 0), reached = 0.0
-  for extension in @extensions {
-    if reached >= aim { break }
+  for at, extension in @extensions {
+    if reached >= aim and at >= @first_count { break }
     runs[extension.machine] += 1
     reached += extension.gain
   }

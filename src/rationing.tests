@@ -29,3 +29,15 @@ test "a supply that's bought for one machine keeps another that shares it runnin
 
   expect (rationing_for(mine, 500).reach() - 0.5).abs() < 0.02
 }
+
+test "a machine gets its first runs, however dear they are and however low the aim" {
+  mine = mine_of(
+    ["Crusher,1,", "Mill,1,"],
+    ["Liner,1,30,0,,,,", "Ball,1,10,0,,,,"],
+    ["Crusher,Liner,1,100", "Mill,Ball,1,100"],
+  )
+
+  order = Order.of_essentials(mine.parts.map(part => part.supply), Load { price: 2500, weight: 1 })
+  rationing = Rationing(Basket(mine, order, 96), first_runs: [49, 0])
+  expect rationing.runs_for(0) == [49, 0] and rationing.runs_for(0.5) == [49, 49]
+}

@@ -51,7 +51,7 @@ fn balanced(start: Basket, take first: Attempt) -> Attempt {
 }
 
 // A share of the year that's too small for rationing to look for.
-const ration_tolerance = 0.01
+pub const ration_tolerance = 0.01
 
 // Those rounds never buy for the days after the best order so far has stopped a machine. So if
 // `rival` stops any, this fills `start` to keep the machines running for a chosen share of the

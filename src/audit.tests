@@ -3,6 +3,7 @@
 import ./demand
 import ./drawn_mines { essential_load, load_of, packs_needed }
 import ./forecast { full_intervals }
+import ./goal { Goal }
 import ./mine { Mine }
 import ./order { Load, Supply }
 import ./plain_forecast { PlainForecast }
@@ -83,10 +84,14 @@ fn audit_order(mine: Mine, report: Str) -> List<Int> {
   packs
 }
 
-// The curve starts at the minimums and rises, within the limits, up to the order.
+// The curve starts at the minimums, unless there are floors, and rises, within the limits, up to
+// the order.
 fn audit_curve(mine: Mine, limits: Load, total: Load, availability: F64, report: Str) {
   rows = rows_under("SPENDING", report)
-  expect rows[0][..2] == load_cells(essential_load(mine))
+  if mine.machines.all(machine => machine.floor is none) {
+    expect rows[0][..2] == load_cells(essential_load(mine))
+  }
+
   last = rows[rows.size - 1]
   expect last[..2] == load_cells(total) and shows(last[2], availability, 2)
   for at, row in rows {
@@ -114,7 +119,7 @@ fn audit_causes(mine: Mine, plain: PlainForecast, availability: F64, report: Str
   }
 }
 
-pub fn audit_report(mine: Mine, limits: Load, report: Str) {
+pub fn audit_report(mine: Mine, limits: Load, report: Str, target: Goal? = none) {
   packs = audit_order(mine, report)
   total = load_of(mine, packs)
   expect total.price <= limits.price and total.weight <= limits.weight
@@ -126,13 +131,23 @@ pub fn audit_report(mine: Mine, limits: Load, report: Str) {
   before = availabilities(mine, PlainForecast(mine, on_hand))
   after = availabilities(mine, planned)
 
-  summary = words_of(report)
+  var summary = words_of(report)
+  if target is some(goal) {
+    expect summary.remove(1) == ["Target", "{goal}%"] and number(summary[0][1]) >= number("{goal}")
+    expect rows_under("SPENDING", report).count(row => number(row[2]) >= number("{goal}")) == 1
+  }
+
   expect shows(summary[0][1], overall(mine, after), 2)
     and shows(summary[0][3], overall(mine, before), 2)
   expect summary[1] == ["Cost", "{total.price}", "of", "{limits.price}"]
   expect shows(summary[2][1], F64(total.weight), 3) and shows(summary[2][3], F64(limits.weight), 3)
 
-  rows = rows_under("BY MACHINE", report)
+  var rows = rows_under("BY MACHINE", report)
+  for kind, edit row in rows {
+    floor = mine.machines[kind].floor else continue
+    expect row.remove(2) == "{floor}%" and number(row[3]) >= number("{floor}")
+  }
+
   expect rows.map(row => row[..2].join(" "))
     == mine.machines.map(machine => "{machine.name} {machine.count}")
   for kind, row in rows {

@@ -2,7 +2,7 @@
 import random { Rng }
 import ./mine { Fitting, Machine, Mine, Part }
 import ./order { Kilograms, Load, Money, Supply }
-import ./samples { machines_header, parts_header, uses_header }
+import ./samples { floors_header, machines_header, parts_header, uses_header }
 
 // How the parts are fitted in each other. Those that are in no assembly are fitted in a machine.
 pub type Shape =
@@ -128,9 +128,12 @@ fn use_rows(parent: Str, fittings: [Fitting], mine: Mine) -> Text {
 }
 
 pub fn files_of(mine: Mine) -> Files {
-  var files = Files { machines: machines_header, parts: parts_header, uses: uses_header }
+  has_floors = mine.machines.any(machine => machine.floor is not none)
+  header = if has_floors { floors_header } else { machines_header }
+  var files = Files { machines: header, parts: parts_header, uses: uses_header }
   for machine in mine.machines {
-    files.machines.add("{machine.name},{machine.count},{machine.importance}\n")
+    floor = if machine.floor is some(goal) { ",{goal}" } else if has_floors { "," } else { "" }
+    files.machines.add("{machine.name},{machine.count},{machine.importance}{floor}\n")
     files.uses.add(use_rows(machine.name, machine.parts, mine))
   }
 

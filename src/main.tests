@@ -3,6 +3,7 @@ import random
 import server/scenarios { CommandResult, run_command, write_file }
 import ./audit { audit_refusal, audit_report }
 import ./drawn_mines { Shape, draw_limits, draw_mine, essential_load, files_of }
+import ./every_order { Asked, draw_goals, every_outcome }
 import ./samples { floors_header, machines_header, parts_header, uses_header }
 
 const machines = machines_header + "Truck,2,\n"
@@ -395,6 +396,26 @@ test "a floor that's out of range exits with 2" with scenarios {
     expect run_on_truck_and_generator(kinds, "--budget 400 --weight 100") == CommandResult {
       exit_code: 2,
       stderr: "spares: machines.csv: floor_percent: must be above 0 and at most 100, on line 3\n",
+    }
+  })
+}
+
+test "a drawn mine's report meets its goals by its own figures, which add up" with scenarios {
+  set_time_limit(120s)
+  shape = each(Shape.all)
+  var rng = random.new(u64(Int(shape)))
+  with_mine(() => {
+    for at in 0..9 {
+      var mine = draw_mine(shape, rng.between(3, 6), edit rng)
+      limits = draw_limits(mine, edit rng)
+      outcomes = every_outcome(mine, limits)
+      goals = draw_goals(outcomes[rng.below(outcomes.size)].figures, Asked.all[at % 3], edit rng)
+      for kind, floor in goals.floors { mine.machines[kind].floor = floor }
+      write_mine(mine)
+      target = if goals.target is some(goal) { "--target {goal}" } else { "" }
+      result = run_command("mine --budget {limits.price} --weight {limits.weight} {target}")
+      expect result.exit_code == 0 and result.stderr == ""
+      audit_report(mine, limits, result.stdout, goals.target)
     }
   })
 }

@@ -1,5 +1,6 @@
 import random { Rng }
 import ./curve { up_to }
+import ./demand
 import ./samples { mine_of }
 import ./search
 
@@ -49,6 +50,33 @@ test "any mine that can be read gets a report or a refusal" (seed: u64) {
 
   text = of_plan(mine, up_to(mine, search.choose_order(mine, limits))) catch Refusal(refusal) {
     of_refusal(mine, limits, refusal)
+  }
+
+  expect not text.contains("NaN") and not text.contains("inf") and not text.contains("-")
+}
+
+test "any goals get a report, a refusal, or amounts that are enough" (seed: u64) {
+  set_time_limit(120s)
+  var rng = random.new(seed)
+  var mine = odd_mine(edit rng)
+  choices: List<Goal?> = [none, none, 0.01, 50, 99, 100]
+  for edit machine in mine.machines { machine.floor = choices[rng.below(choices.size)] }
+  goals = Goals(mine, choices[rng.below(choices.size)])
+  amounts = [0, 1, 1_000_000, Int.max_value()]
+  limits = Load {
+    price: Money.units(amounts[rng.below(4)]),
+    weight: Kilograms.units(amounts[rng.below(4)]),
+  }
+
+  text = of_plan(mine, plan.make(mine, limits, goals), goals.target) catch e {
+    match e {
+      Refusal(refusal) => of_refusal(mine, limits, refusal)
+      OutOfReach(missed) => {
+        if missed.needed is some(needed) { expect plan.make(mine, needed, goals) succeeds }
+        of_missed_goals(mine, goals, missed)
+      }
+      demand.TooManyFailures(_) => panic("no part fails that often")
+    }
   }
 
   expect not text.contains("NaN") and not text.contains("inf") and not text.contains("-")

@@ -1,0 +1,81 @@
+import random { Rng }
+import ./drawn_mines { Shape, draw_limits, draw_mine, load_of }
+import ./every_order { Asked, draw_goals, every_outcome, meets }
+import ./forecast { Forecast, full_intervals }
+import ./hand_order { draw_hungry_mine, draw_short_limits }
+
+fn figures_of(mine: Mine, order: Order) -> Figures {
+  Forecast(mine, full_intervals, order.stock()).figures()
+}
+
+// Checks all that the ticket promises of a plan, and returns whether there is one. If there isn't,
+// it checks the plan for the amounts that are asked for.
+fn audit_plan(mine: Mine, limits: Load, goals: Goals) -> Bool {
+  plain = make(mine, limits, Goals {}).last()
+  points = make(mine, limits, goals).points catch OutOfReach(missed) {
+    expect missed.plain == plain.figures and not meets(plain.figures, goals)
+    needed = missed.needed else panic("these mines are cheap")
+    expect not needed.is_within(limits) and audit_plan(mine, needed, goals)
+    return false
+  }
+
+  for at, point in points {
+    figures = figures_of(mine, point.order)
+    expect point.figures == figures and meets(figures, goals.without_target())
+    expect meets(figures, goals) == (goals.target is none or at == points.size - 1)
+    expect point.order.limits == limits
+      and load_of(mine, point.order.lines.map(line => Int(line.packs))).is_within(limits)
+  }
+
+  placed = points[points.size - 1]
+  if meets(plain.figures, goals) {
+    expect if goals.target is none {
+      placed.figures.mine >= plain.figures.mine
+    } else {
+      placed.order.total.price <= plain.order.total.price
+    }
+  }
+
+  true
+}
+
+test "goals that some order meets are nearly always reached" {
+  set_time_limit(120s)
+  asked = each(Asked.all)
+  var rng = random.new(u64(Int(asked))), missed = 0
+  for at in 0..90 {
+    mine = draw_mine(Shape.all[at % Shape.all.size], rng.between(3, 6), edit rng)
+    limits = draw_limits(mine, edit rng)
+    outcomes = every_outcome(mine, limits)
+    goals = draw_goals(outcomes[rng.below(outcomes.size)].figures, asked, edit rng)
+    if not audit_plan(mine, limits, goals) { missed += 1 }
+  }
+
+  expect missed == 0
+}
+
+fn draw_any_goals(mine: Mine, asked: Asked, least: F64, edit rng: Rng) -> Goals {
+  shares =
+    List.filled_by(mine.machines.size + 1, _ => min(1, least + 1.1 * (1 - least) * rng.float()))
+  draw_goals(Figures { mine: shares[0], machines: shares[1..] }, asked, edit rng)
+}
+
+test "any goals are met, or out of reach with amounts that are enough" (
+  shape: Shape,
+  asked: Asked,
+  seed: u64,
+) {
+  set_time_limit(120s)
+  var rng = random.new(seed)
+  mine = draw_mine(shape, rng.between(3, 6), edit rng)
+  _ = audit_plan(mine, draw_limits(mine, edit rng), draw_any_goals(mine, asked, 0.6, edit rng))
+}
+
+test "the same holds on mines that can't afford a year's supplies" {
+  set_time_limit(120s)
+  shape = each(Shape.all)
+  var rng = random.new(u64(Int(shape)))
+  mine = draw_hungry_mine(shape, edit rng)
+  goals = draw_any_goals(mine, Asked.all[Int(shape) % Asked.all.size], 0, edit rng)
+  _ = audit_plan(mine, draw_short_limits(mine, edit rng), goals)
+}

@@ -4,7 +4,7 @@ import ./basket { Basket, Surplus, Tariff, least_gain }
 import ./forecast { Stakes }
 import ./goal { Goal, Goals }
 import ./mine { Mine }
-import ./order { Kilograms, Load, Money, Order, Price, Weight, has_same_parts, no_limits }
+import ./order { Kilograms, Load, Money, Order, Price, Weight, has_same_terms, no_limits }
 import ./rationing { Rationing }
 import ./search { Turns }
 
@@ -168,6 +168,8 @@ pub fn within_limits(
   lifted: Order?,
   known: Order?,
 ) -> Order? {
+  claim if succeeds and result is some(order) { has_same_terms(order, essentials) }
+
   limits = essentials.limits
   if known is none and lifted is some(least) and least.total.price > limits.price { return none }
   seeds = [lifted, known].filter_map(seed => {
@@ -186,5 +188,5 @@ pub fn within_limits(
     best.improve_by_exchanges(tariff)
   }
 
-  best.basket.order.under(limits)
+  essentials.with_packs_of(best.basket.order)
 }

@@ -5,7 +5,7 @@
 import ./basket { Basket, Surplus }
 import ./demand { TooManyFailures }
 import ./forecast { Forecast, full_intervals }
-import ./goal { Figures, Goals }
+import ./goal { Figures, Goals, keeps_floors, reaches }
 import ./mine { Mine }
 import ./order { Load, Order, Price, has_same_terms, minimums_fit_if_any_order_does }
 import ./search
@@ -33,6 +33,21 @@ spec fn rises(points: [Point]) -> Bool {
   }
 }
 
+spec fn gets_dearer(points: [Point]) -> Bool {
+  every at in 1..points.size {
+    points[at].order.total.price > points[at - 1].order.total.price
+  }
+}
+
+// Every point meets every floor. If there's a target, the last point reaches it, and no other does.
+pub spec fn keeps_goals(points: [Point], goals: Goals) -> Bool {
+  every at, point in points {
+    keeps_floors(point.figures, goals.floors)
+      and reaches(point.figures, goals.target)
+        == (goals.target is not none and at == points.size - 1)
+  }
+}
+
 // Whether `point` costs no more than `other`, and `other` gives no more availability.
 spec fn is_as_good(point: Point, other: Point) -> Bool {
   point.order.total.price <= other.order.total.price and not other.figures.mine > point.figures.mine
@@ -41,9 +56,7 @@ spec fn is_as_good(point: Point, other: Point) -> Bool {
 // Keeps the candidates that give more availability than every cheaper one.
 fn Curve.of(candidates: [Point]) -> Curve {
   proved require candidates.size > 0
-  proved require every at in 1..candidates.size {
-    candidates[at].order.total.price > candidates[at - 1].order.total.price
-  }
+  proved require gets_dearer(candidates)
 
   claim every point in result.points {
     any candidate in candidates { identical(point, candidate) }
@@ -70,8 +83,29 @@ fn Curve.of(candidates: [Point]) -> Curve {
 // Leaves out the candidates that miss a floor, and those that are dearer than one that reaches the
 // target.
 fn eligible(candidates: [Point], goals: Goals) -> List<Point> {
+  proved require gets_dearer(candidates)
+  claim gets_dearer(result)
+  claim every at, point in result {
+    keeps_floors(point.figures, goals.floors)
+      and (at == result.size - 1 or not reaches(point.figures, goals.target))
+      and any candidate in candidates { identical(point, candidate) }
+  }
+
+  // No other candidate is left out.
+  claim every candidate in candidates {
+    not keeps_floors(candidate.figures, goals.floors) or any point in result {
+      identical(point, candidate)
+        or (reaches(point.figures, goals.target)
+          and point.order.total.price < candidate.order.total.price)
+    }
+  }
+
   var points = List<Point>()
-  for candidate in candidates {
+  for at, candidate in candidates {
+    invariant if points.last() is some(kept) {
+      at > 0 and kept.order.total.price <= candidates[at - 1].order.total.price
+    }
+
     if not goals.floors_are_met(candidate.figures) { continue }
     points.push(candidate)
     if goals.target_is_reached(candidate.figures) { break }
@@ -133,6 +167,7 @@ pub fn between(mine: Mine, goals: Goals, least: Order, order: Order) -> Curve
     fails TooManyFailures {
   proved require has_same_terms(least, order)
   require least.total.price <= order.total.price
+  claim if succeeds { keeps_goals(result.points, goals) }
   claim if succeeds {
     every point in result.points { has_same_terms(point.order, order) }
   }
@@ -162,5 +197,9 @@ pub fn between(mine: Mine, goals: Goals, least: Order, order: Order) -> Curve
     points.push(Point { order: basket.order, figures: forecast.figures() })
   }
 
-  Curve.of(eligible(points.reversed(), goals))
+  candidates = eligible(points.reversed(), goals)
+  if candidates.is_empty() { panic("the order meets the floors") }
+  curve = Curve.of(candidates)
+  if not goals.are_met(curve.last().figures) { panic("the order meets the goals") }
+  curve
 }

@@ -28,7 +28,22 @@ pub fn Goals.has_floors(self) -> Bool { @floors.any(floor => floor is not none) 
 pub fn Goals.is_empty(self) -> Bool { @target is none and not @has_floors() }
 pub fn Goals.without_target(self) -> Goals { Goals { floors: @floors } }
 
+// Whether the figure for each machine with a floor prints as at least that floor.
+pub spec fn keeps_floors(figures: Figures, floors: [Goal?]) -> Bool {
+  every at, floor in floors {
+    if floor is some(least) {
+      at < figures.machines.size and rounded(figures.machines[at]) >= least
+    }
+  }
+}
+
+pub spec fn reaches(figures: Figures, target: Goal?) -> Bool {
+  target is some(least) and rounded(figures.mine) >= least
+}
+
 pub fn Goals.floors_are_met(self, figures: Figures) -> Bool {
+  claim result == keeps_floors(figures, @floors)
+
   for at, floor in @floors {
     if not is_met(floor, figures.machines[at]) { return false }
   }
@@ -38,9 +53,14 @@ pub fn Goals.floors_are_met(self, figures: Figures) -> Bool {
 
 // This is false if there's no target.
 pub fn Goals.target_is_reached(self, figures: Figures) -> Bool {
+  claim result == reaches(figures, @target)
+
   @target is not none and is_met(@target, figures.mine)
 }
 
 pub fn Goals.are_met(self, figures: Figures) -> Bool {
+  claim result
+    == (keeps_floors(figures, @floors) and (@target is none or reaches(figures, @target)))
+
   is_met(@target, figures.mine) and @floors_are_met(figures)
 }

@@ -2,6 +2,7 @@
 import cli
 import io
 import system
+import ./curve { keeps_goals }
 import ./demand { TooManyFailures }
 import ./goal { Goal, Goals }
 import ./input { InputError, Sheet }
@@ -61,14 +62,20 @@ spec fn limits_of(options: Options) -> Load {
   Load { price: options.budget, weight: options.weight }
 }
 
+spec fn goals_of(mine: Mine, options: Options) -> Goals {
+  Goals { floors: mine.machines.map(machine => machine.floor), target: options.target }
+}
+
 fn main() -> u8 {
   // The report is of the mine in the folder, and of orders that were made for it.
-  claim before report.of_plan(reported_mine, reported_curve, _) {
+  claim before report.of_plan(reported_mine, reported_curve, reported_target) {
     any cli.read<Options>(_, _, _, _, _) returned options {
       any read_mine(folder) returned mine {
         folder == options.folder.path()
           and identical(reported_mine, mine)
           and every point in reported_curve.points { is_as_asked(point.order, mine, options) }
+          and reported_target == options.target
+          and keeps_goals(reported_curve.points, goals_of(mine, options))
       }
     }
   }
@@ -80,23 +87,28 @@ fn main() -> u8 {
       and any report.of_plan(_, _, _) returned text { output == text.bytes }
   }
 
-  // The plan is refused exactly when the minimums don't fit.
+  // The plan is refused exactly when the minimums don't fit, and only goals can be out of reach.
   claim every cli.read<Options>(_, _, _, _, _) returned options {
     every read_mine(_) returned mine {
       (result == 1) == not minimums_fit(mine.parts.map(part => part.supply), limits_of(options))
+        and if result == 4 {
+          options.target is not none or any machine in mine.machines { machine.floor is not none }
+        }
     }
   }
 
-  // A mistake in the files is never planned around, and only a mistake stops a plan that fits.
+  // A mistake in the files is never planned around, and only a mistake or a goal stops a plan that
+  // fits.
   claim if read_mine failed _ { result == 2 }
   claim result == 1
+    or result == 4
     or io.write_stdout called
     or cli.read<Options> failed _
     or read_mine failed _
     or demand.Demand.new failed _
 
   claim if result == 0 { io.write_stdout returned _ }
-  claim if result == 1 or result == 2 { io.write_stdout never called }
+  claim if result == 1 or result == 2 or result == 4 { io.write_stdout never called }
 
   options = cli.read<Options>("spares") catch e { return cli.report(e) }
   mine = read_mine(options.folder.path()) catch e {

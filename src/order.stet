@@ -79,11 +79,9 @@ pub type Order {
 
 // Whether two orders are for the same parts and limits, whatever their quantities.
 pub spec fn has_same_terms(a: Order, b: Order) -> Bool {
-  a.limits == b.limits and has_same_parts(a, b)
-}
-
-pub spec fn has_same_parts(a: Order, b: Order) -> Bool {
-  a.lines.size == b.lines.size and every at, line in a.lines { line.supply == b.lines[at].supply }
+  a.limits == b.limits
+    and a.lines.size == b.lines.size
+    and every at, line in a.lines { line.supply == b.lines[at].supply }
 }
 
 spec fn packs_lacking(supply: Supply) -> Int {
@@ -169,14 +167,6 @@ pub fn Order.set_limits(edit self, limits: Load) {
   @limits = limits
 }
 
-// The same packs with other limits, if they fit.
-pub fn Order.under(self, limits: Load) -> Order? {
-  claim (result is not none) == @total.is_within(limits)
-  claim if result is some(order) { order.limits == limits and order.lines == @lines }
-
-  if @total.is_within(limits) { Order { ..self, limits } } else { none }
-}
-
 // The money and the weight that are still free.
 pub fn Order.room(self) -> Load {
   Load { price: @limits.price - @total.price, weight: @limits.weight - @total.weight }
@@ -221,4 +211,13 @@ pub fn Order.remove(edit self, part: Size, unwanted: Packs) {
   removed = Line { supply: @lines[part].supply, packs }.load()
   @lines[part].packs -= packs
   @total = Load { price: @total.price - removed.price, weight: @total.weight - removed.weight }
+}
+
+// The packs of an order that was made under other limits, if they fit within these.
+pub fn Order.with_packs_of(self, other: Order) -> Order? {
+  require other.lines.map(line => line.supply) == @lines.map(line => line.supply)
+  claim (result is not none) == other.total.is_within(@limits)
+  claim if result is some(order) { has_same_terms(order, self) and order.lines == other.lines }
+
+  if other.total.is_within(@limits) { Order { ..other, limits: @limits } } else { none }
 }

@@ -1,11 +1,11 @@
 // Makes the plan that the planners asked for. The searches only propose orders, and a fresh
 // forecast decides whether each one meets the goals.
 import ./cheapest
-import ./curve { Curve, Point }
+import ./curve { Curve, Point, keeps_goals }
 import ./demand { TooManyFailures }
 import ./goal { Figures, Goals }
 import ./mine { Mine }
-import ./order { Load, Order, Refusal }
+import ./order { Load, Order, Refusal, has_same_terms, minimums_fit }
 import ./search
 
 pub data OutOfReach {
@@ -14,6 +14,10 @@ pub data OutOfReach {
 }
 
 fn if_it_meets(goals: Goals, mine: Mine, proposed: Order?) -> Point? {
+  claim if succeeds and result is some(point) {
+    proposed == point.order and goals.are_met(point.figures)
+  }
+
   point = Point(mine, try proposed)
   if goals.are_met(point.figures) { point } else { none }
 }
@@ -21,13 +25,22 @@ fn if_it_meets(goals: Goals, mine: Mine, proposed: Order?) -> Point? {
 // `known` are points within the limits of `essentials`, cheapest first. If none of them meets the
 // goals, the last is the order made without goals.
 fn cheapest_to_meet(goals: Goals, mine: Mine, essentials: Order, known: [Point]) -> Point {
+  proved require every point in known { has_same_terms(point.order, essentials) }
+  claim if succeeds { has_same_terms(result.order, essentials) }
+  claim if fails OutOfReach { .. } {
+    every point in known { not goals.are_met(point.figures) }
+  }
+
+  // The amounts that are asked for are more than were given.
+  claim if fails OutOfReach { needed: some(load), .. } { not load.is_within(essentials.limits) }
+
   var options = known.filter(point => goals.are_met(point.figures))
   lifted = if_it_meets(goals, mine, cheapest.without_limits(mine, goals, essentials))
   proposed = cheapest.within_limits(mine, goals, essentials, lifted?.order, options.first()?.order)
   if if_it_meets(goals, mine, proposed) is some(point) { options.push(point) }
 
   // This is why a run succeeds if its limits are the amounts that OutOfReach gave.
-  if lifted is some(point) and point.order.under(essentials.limits) is some(order) {
+  if lifted is some(point) and essentials.with_packs_of(point.order) is some(order) {
     options.push(Point { ..point, order })
   }
 
@@ -35,7 +48,16 @@ fn cheapest_to_meet(goals: Goals, mine: Mine, essentials: Order, known: [Point])
     else fail OutOfReach { plain: known[known.size - 1].figures, needed: lifted?.order.total }
 }
 
+spec fn is_on_terms(curve: Curve, order: Order) -> Bool {
+  every point in curve.points { has_same_terms(point.order, order) }
+}
+
 fn above_floors(mine: Mine, floors: Goals, plain: Curve) -> Curve {
+  proved require is_on_terms(plain, plain.order())
+  claim if succeeds {
+    is_on_terms(result, plain.order()) and keeps_goals(result.points, floors)
+  }
+
   least = cheapest_to_meet(floors, mine, curve.essentials_of(plain.order()), plain.points).order
   if floors.are_met(plain.last().figures) {
     return curve.between(mine, floors, least, plain.order())
@@ -48,6 +70,11 @@ fn above_floors(mine: Mine, floors: Goals, plain: Curve) -> Curve {
 }
 
 fn to_target(mine: Mine, goals: Goals, plain: Curve) -> Curve {
+  proved require is_on_terms(plain, plain.order())
+  claim if succeeds {
+    is_on_terms(result, plain.order()) and keeps_goals(result.points, goals)
+  }
+
   // If the stock at the mine is enough, not even a free pack is ordered.
   essentials = curve.essentials_of(plain.order())
   if essentials.lines.all(line => line.packs == 0)
@@ -63,6 +90,19 @@ fn to_target(mine: Mine, goals: Goals, plain: Curve) -> Curve {
 
 pub fn make(mine: Mine, limits: Load, goals: Goals) -> Curve
     fails Refusal | TooManyFailures | OutOfReach {
+  claim (fails Refusal { .. }) == not minimums_fit(mine.parts.map(part => part.supply), limits)
+  claim if fails OutOfReach { .. } { not goals.is_empty() }
+  claim if succeeds { keeps_goals(result.points, goals) }
+
+  // An Order keeps its own limits and minimums. This says that they're the ones that were given.
+  claim if succeeds {
+    every point in result.points {
+      point.order.limits == limits
+        and point.order.lines.size == mine.parts.size
+        and every at, line in point.order.lines { line.supply == mine.parts[at].supply }
+    }
+  }
+
   plain = curve.up_to(mine, search.choose_order(mine, limits))
   if goals.is_empty() { return plain }
   if goals.target is none {

@@ -155,6 +155,7 @@ pub fn of_plan(mine: Mine, curve: Curve, target: Goal? = none) -> Text {
   order = curve.order()
   without = Forecast(mine, full_intervals, mine.parts.map(part => Int(part.supply.on_hand)))
   planned = Forecast(mine, full_intervals, order.stock())
+  if planned.figures() != curve.last().figures { panic("the goals were judged by these figures") }
   var sections: List<Text> = [
     summary(order, without, planned, target),
     "ORDER\n{order_table(mine, order, planned)}",

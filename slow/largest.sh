@@ -1,10 +1,12 @@
 #!/bin/sh
-# Runs test/large.sh on 10,000 parts, which takes about a minute. Give it the built program's path.
+# Runs test/large.sh and test/large_goals.sh on 10,000 parts, which takes about five minutes. Give it
+# the built program's path.
 set -eu
 
 PROGRAM=$(realpath "$1")
-script=$(realpath "$(dirname "$0")/../test/large.sh")
+scripts=$(realpath "$(dirname "$0")/../test")
 folder=$(mktemp -d)
 trap 'rm -r "$folder"' EXIT
 cd "$folder"
-KINDS=100 PROGRAM=$PROGRAM sh "$script"
+KINDS=100 PROGRAM=$PROGRAM sh "$scripts/large.sh"
+KINDS=100 PROGRAM=$PROGRAM sh "$scripts/large_goals.sh"

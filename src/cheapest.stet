@@ -1,7 +1,8 @@
 // Looks for the cheapest order that meets some goals, by filling up to them several times over,
 // and then trying exchanges on the best.
 import ./basket { Basket, Surplus, Tariff, least_gain }
-import ./forecast { Stakes }
+import ./demand { Demand }
+import ./forecast { Stakes, full_intervals }
 import ./goal { Goal, Goals }
 import ./mine { Mine }
 import ./order { Kilograms, Load, Money, Order, Price, Weight, has_same_terms, no_limits }
@@ -69,10 +70,17 @@ fn Candidate.with_one_less(self, part: Size, tariff: Tariff) -> Candidate? {
 
 const exchange_effort = 1_000_000
 
+// Each exchange tries every part on the gauge too, at all the checkpoints and for each machine that
+// shares it. Turns doesn't count that, so it's given less.
+fn effort_for(needs: Demand) -> Int {
+  sharing = max(1, needs.parts.sum(part => part.machines.size) / needs.parts.size)
+  exchange_effort * needs.checkpoints.size / (full_intervals + 1) / sharing
+}
+
 // Filling by value often ends on a pack that's far more than the goals needed.
 fn Candidate.improve_by_exchanges(edit self, tariff: Tariff) {
   if @basket.order.lines.all(line => line.optional_packs() == 0) { return }
-  var turns = Turns(@basket, tariff, exchange_effort)
+  var turns = Turns(@basket, tariff, effort_for(@basket.forecast.demand))
   while turns.next() is some(part) {
     exchanges = [
       @with_one_more(part, :useful),

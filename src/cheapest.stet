@@ -77,6 +77,10 @@ fn effort_for(needs: Demand) -> Int {
   exchange_effort * needs.checkpoints.size / (full_intervals + 1) / sharing
 }
 
+// A change by less than this share isn't worth another round. Parts that are bought by the thousand
+// would go on making them, a pack at a time.
+const least_progress = 0.0001
+
 // Filling by value often ends on a pack that's far more than the goals needed.
 fn Candidate.improve_by_exchanges(edit self, tariff: Tariff) {
   if @basket.order.lines.all(line => line.optional_packs() == 0) { return }
@@ -88,8 +92,12 @@ fn Candidate.improve_by_exchanges(edit self, tariff: Tariff) {
       @with_one_less(part, tariff),
     ]
 
-    for exchange in exchanges {
-      if @keep_better(exchange) { turns.note_improvement() }
+    cost = tariff.cost(@basket.order.total)
+    availability = @availability
+    for exchange in exchanges { @keep_better(exchange) }
+    if (tariff.cost(@basket.order.total) - cost).abs() > cost * least_progress
+        or @availability > availability + least_progress {
+      turns.note_improvement()
     }
   }
 }

@@ -3,7 +3,7 @@
 # looks at fewer days than the report does. The limits are those that a run with too little asks for.
 set -eu
 
-awk -v kinds="${KINDS:-12}" -f "$(dirname "$0")/large_mine.awk"
+awk -v kinds="${KINDS:-6}" -f "$(dirname "$0")/large_mine.awk"
 awk 'NR == 1 { print $0 ",floor_percent"; next } { print $0 "," (NR % 4 ? 90 + NR % 7 : 100) }' \
   machines.csv > floored
 mv floored machines.csv

@@ -4,6 +4,10 @@
 - Should a target take packs that cost nothing, when the stock at the mine already meets it? The most
   available of the cheapest orders would, but "if the stock at the mine is enough, nothing is ordered".
   So they're left out then, and taken whenever anything else has to be ordered.
+- Five times as long as which run without goals? With the same limits, the runs measured took at most
+  about four times as long, unless those limits buy almost nothing. A run without goals then has almost no
+  work, while one with goals must still find an order with both limits lifted, which can take far more
+  than five times as long. Finding that order was put first, since the message has to give it.
 
 ## Rules that must always hold
 1. The order and every point of the curve never cost more than the budget, or weigh more than the

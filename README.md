@@ -2,7 +2,8 @@
 
 Chooses the spare parts to ship to an Arctic mine for a whole year, for the most equipment
 availability within a budget and a weight allowance. It prints the order, the curve of availability
-against spending, and the likeliest causes of downtime.
+against spending, and the likeliest causes of downtime. It can also order to
+[goals](#goals): a floor for each kind of machine, and a target for the mine.
 
     stet build
     tmp/main example --budget 250000 --weight 12000
@@ -35,17 +36,19 @@ Part of what that prints:
     ...
 
 It exits with 1 if the plan is refused because the essential minimums don't fit, with 2 for a
-mistake in the files or the command line, and with 3 if the output couldn't be written.
+mistake in the files or the command line, with 3 if the output couldn't be written, and with 4 if the
+goals are out of reach.
 
 ## The planners' files
-The folder holds three CSV files, as [example/](example) does. Every column below has to be there,
-in any order. Other columns are ignored, though no two may have the same name.
+The folder holds three CSV files, as [example/](example) does. Every column below but floor_percent
+has to be there, in any order. Other columns are ignored, though no two may have the same name.
 
 | File | Column | Meaning | If blank |
 |-|-|-|-|
 | machines.csv | machine | A kind of machine | |
 | | count | How many the mine has | |
 | | importance | How much each counts in the mine's availability | 1 |
+| | floor_percent | The least availability that this kind of machine must get | no floor |
 | parts.csv | part | An assembly or a plain part | |
 | | pack_size | Pieces in a pack | |
 | | pack_price, pack_kg | For a whole pack, to at most 2 and 3 decimal places | |
@@ -59,6 +62,40 @@ in any order. Other columns are ignored, though no two may have the same name.
 
 Assemblies can nest, and a part can be used in many places, which then share its stock.
 
+## Goals
+A **floor** is the least availability that a kind of machine must get, whatever its importance. The
+essential minimums come first, then every floor, and what's left goes where it buys the mine the most
+availability. At 250000 and 12000 kg, a floor of 98 for the example's Ball mill leaves the mine 94.80%.
+
+A **target** asks instead for the cheapest order that gives the mine that availability, and meets the
+minimums and floors. Among equally cheap orders it takes the most available. The budget and the allowance
+are still required, and still bind. If the stock at the mine is enough, nothing is ordered.
+
+    tmp/main example --budget 250000 --weight 12000 --target 95
+
+    Availability  95.00%, against 46.25% with no order
+    Target        95.00%
+    Cost          179,500.00 of 250,000.00
+
+Each goal is above 0 and at most 100, with up to two decimals. It's met if the figure, rounded as the
+report prints it, is at least the goal. That figure is the forecast's, with the limits that are given
+under [How it works](#how-it-works). If any machine has a floor, the machine table has a column Floor.
+
+Minimums that don't fit are refused first. Otherwise, if no order is found that meets every goal
+within the limits, there's no report, and the exit code is 4:
+
+    spares: the goals are out of reach
+    The order made without goals misses these:
+      The floor for Generator is 99.00%, and it gets 89.64%.
+    With both limits lifted, the cheapest order found that meets every goal costs 700.00 and weighs 46 kg.
+
+A run with those two amounts as its limits succeeds. Type them without their commas. The last line may
+instead say that no order was found.
+
+The search may miss the very best order, and so, rarely, the only one that meets the goals. But if the
+order made without goals meets them all, the run succeeds. With floors alone its availability is no lower,
+and with a target its cost is no higher.
+
 ## Reading the report
 - **Availability** is the share of the year that machines aren't waiting for a part, weighted by
   their count and importance.
@@ -66,8 +103,11 @@ Assemblies can nest, and a part can be used in many places, which then share its
 - **The curve** runs from the essential minimums up to the order. Each point is a real order, from a
   quicker search than the order's own. It's shown only if it gives more availability than every cheaper
   point, before rounding. A run with that budget may do better, by a few points if supplies run out.
+  With floors, it starts at the cheapest order found that meets them, and every point meets them. With
+  a target, only the last point reaches it.
 - **The order** is the curve's last point. If a cheaper point gives as much availability as the order
-  that the search found, the best such point (the cheapest, in a tie) is the order instead.
+  that the search found, the best such point (the cheapest, in a tie) is the order instead. So is a cheaper
+  point that reaches the target.
 - **Short** is the part's expected shortage, in pieces missing on an average day, and **Lost** is the
   availability that the cause costs. A repair's wait for a subpart is blamed on the subpart.
 
@@ -93,15 +133,23 @@ The search starts from the essential minimums, adds the packs that buy the most 
 their money and weight, and then tries exchanges. If the limits can't keep every machine supplied all
 year, it also tries rationing: it picks the machines that are cheapest to keep running, and buys each
 one's supplies to run out together. So **a machine that's dear to run can get very little,** unless
-its importance or its parts' minimums say otherwise.
+a floor, its importance or its parts' minimums say otherwise.
 
 It can miss the very best order, so **a larger budget can give a dearer order that is slightly
 worse.** At 12000 kg, the example gets 96.46% for 232,470.00 from a budget of 250000, and 96.43% for
-293,040.00 from 300000.
+293,040.00 from 300000. To spend less, set a target.
+
+With goals, it first makes the order without them. It then looks for the cheapest order that meets
+them, by adding the packs that do most for the goals that are still missed, removing those that
+turn out not to be needed, and trying exchanges. If that's too heavy, it puts a price on weight. With
+floors alone, it goes on to spend the rest, and never removes a pack that a floor needs.
 
 It takes under a second for the example, about 12 s for 2,000 parts and 45 s for 10,000. It's slower
 if one assembly has hundreds of direct subparts: 20 s for 400, and three minutes for 2,000. It's also
 slower when it has to ration: about a minute for 2,000 heavily used parts and half the money they need.
+A run with goals takes up to about four times as long as one without. The exception is limits that buy
+almost nothing: a run without goals is then over at once, but working out what to ask for still takes
+about as long as planning with enough.
 
 ## What's proved, and what's only tested
 The proofs start from the limits and the mine as they were read, and stop where the orders are handed
@@ -112,27 +160,31 @@ and the parts that were read:
 - It never exceeds the budget or the weight allowance, and its totals are the exact sums of its packs.
 - It consists of whole packs, and never a negative number of them.
 - Every essential part reaches its minimum, counting the stock on hand.
+- Its figure for each machine with a floor, once rounded, is at least that floor. No point but the last
+  reaches the target. The rounding itself, which the report shares, is only tested.
 
 Proved of the command:
 - Once the files are read, it exits with 1 exactly when the packs that the essential parts lack don't
   fit. No other order that meets the minimums would fit then either.
-- A plan that fits gets its report, unless the forecast finds that a part fails too often to calculate.
-- If reading the files finds a mistake, it exits with 2. No report is printed with an exit of 1 or 2.
+- A plan that fits gets its report, unless the forecast finds that a part fails too often to calculate,
+  or it exits with 4. It does that only if there's a floor or a target.
+- If reading the files finds a mistake, it exits with 2. No report is printed with an exit of 1, 2 or 4.
 - Apart from the help, standard output gets only the report, once. A plan ends with 0 only if the
   report was written.
 
 Proved of the curve: each point costs more than the one before, and has a higher availability figure.
-A point that was tried is left out only if a cheaper one has as high a figure. The report's summary and
-its table of the order are given the curve's last point.
+A point that was tried is left out only if it misses a floor, or a cheaper one has as high a figure or
+reaches the target. The report's summary and its table of the order are given the curve's last point.
 
 Proved of the stock at the mine: the search starts from the fewest packs that bring it up to each
 minimum. The search's forecast starts with each part's pieces on hand plus those ordered, and every step
 that adds or removes packs keeps it so. The summary's two forecasts are given the pieces on hand too.
 That a forecast's figures follow from the stock that it's given is only tested.
 
-Checked at run time: that each budget that's tried for the curve is between the cost of the minimums
-and the budget that was given, and that an order which is cut back gets down to it. If not, the program
-would crash, and print no order.
+Checked on every run: that the last point meets every goal, including the target, and that the report's
+own forecast of the order gives exactly that point's figures. Also, that each budget that's tried for the
+curve is between the cost of the cheapest order and the budget that was given, and that the search's
+proposals are for the mine's parts. If not, the program would crash, and print no order.
 
 Only tested. The drawn mines have six shapes, from no assemblies to parts that are nested in a
 chain or shared at several levels. They have up to three kinds of machine, repairs, stock and minimums.
@@ -153,4 +205,10 @@ chain or shared at several levels. They have up to three kinds of machine, repai
 - That a point's figure is its order's forecast, which points are tried, and how good they are. On 18
   such mines, each point is at most 3 points below the planner's order for its cost.
   Others can be further out: the worst of 120 was 7 points below.
+- That goals are reached when they can be: the proofs would pass an exit of 4 for any goals. On 270 small
+  mines, goals that some order meets are all reached. On those and others, the amounts that an exit of 4
+  gives are enough, and the order is no worse than one without goals that meets them.
+- How good an order with goals is, against every possible order of small mines. With no limits it's the
+  cheapest in at least 357 of 360, and nearly always when that one is too heavy. On 40 whose best order
+  misses a floor, it's the best that meets the floors. The time that goals take was measured by hand.
 - The causes of downtime.

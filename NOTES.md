@@ -50,6 +50,8 @@
 - So that the arithmetic holds, a count of pieces is at most 10^15, and a part can fail at most a
   billion times a year. More is reported as a mistake in the files.
 - A refusal goes to standard error, lists what the minimums need, and prints no order.
+- If the order made without goals meets every floor and there's no target, the search keeps that order.
+  Only the curve is drawn afresh, and one of its points can still take the order's place.
 - The ten worst causes of downtime are shown, leaving out any that would print as 0.00%.
 - The report ends by naming machines that have no parts, and non-essential parts that no failure
   calls for, in case uses.csv lacks a row.

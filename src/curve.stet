@@ -200,6 +200,15 @@ pub fn between(mine: Mine, goals: Goals, least: Order, order: Order) -> Curve
   candidates = eligible(points.reversed(), goals)
   if candidates.is_empty() { panic("the order meets the floors") }
   curve = Curve.of(candidates)
+
+  // Only the dearest candidate can reach the target, and no point costs more than that one.
+  spec dearest = candidates[candidates.size - 1].order.total.price
+  prove every candidate in candidates { candidate.order.total.price <= dearest }
+  prove every point in curve.points {
+    point.order.total.price <= dearest
+      and if reaches(point.figures, goals.target) { point.order.total.price == dearest }
+  }
+
   if not goals.are_met(curve.last().figures) { panic("the order meets the goals") }
   curve
 }

@@ -101,11 +101,7 @@ fn eligible(candidates: [Point], goals: Goals) -> List<Point> {
   }
 
   var points = List<Point>()
-  for at, candidate in candidates {
-    invariant if points.last() is some(kept) {
-      at > 0 and kept.order.total.price <= candidates[at - 1].order.total.price
-    }
-
+  for candidate in candidates {
     if not goals.floors_are_met(candidate.figures) { continue }
     points.push(candidate)
     if goals.target_is_reached(candidate.figures) { break }

@@ -1,28 +1,25 @@
 # Notes
 
 ## Open questions about the spec
-- Should a target take packs that cost nothing, when the stock at the mine already meets it? The most
-  available of the cheapest orders would, but "if the stock at the mine is enough, nothing is ordered".
-  So they're left out then, and taken whenever anything else has to be ordered.
-- Five times as long as which run without goals? With the same limits, the runs measured took at most
-  about four times as long, unless those limits buy almost nothing. A run without goals then has almost no
-  work, while one with goals must still find an order with both limits lifted, which can take far more
-  than five times as long. Finding that order was put first, since the message has to give it.
+- What if an essential part's minimum needs more packs than its cap? The ticket doesn't say. Neither the
+  cap nor the minimum may be broken, so the plan is refused (exit 1), and the message names the part.
 
 ## Rules that must always hold
 1. The order and every point of the curve never cost more than the budget, or weigh more than the
    allowance, whatever the goals.
-2. Every quantity in them is a whole number of packs.
+2. Every quantity in them is a whole number of packs, and no more than the part's cap. A cap counts
+   ordered packs, so stock at the mine doesn't use it up.
 3. In each of them every essential part reaches its minimum, counting the stock at the mine, or the
-   plan is refused. It is refused only when the minimums really don't fit, and before any goal is
-   looked at.
+   plan is refused. It is refused only when the minimums really don't fit the limits or the caps, and
+   before any goal is looked at.
 4. Stock at the mine is counted before anything is bought.
 5. The forecast counts repairs that wait on smaller parts, and nothing that's scrapped comes back
    before the next sealift.
 6. The minimums come first, and then every floor, whatever the machine's importance. Without a target,
-   the rest of the money and cargo space go where they buy the most availability. With one, the order
-   is the cheapest that meets every goal, and the most available of those. The search may miss the very
-   best order.
+   the rest of the money and cargo space go where they buy the most availability, including what a capped
+   part can't take. With one, the order is the cheapest that meets every goal, and the most available of
+   those. But if the stock at the mine meets the minimums, the target and the floors, not even free packs
+   are ordered. The search may miss the very best order.
 7. A mistake in the planners' files is reported, and never planned around.
 8. Down the curve, each point costs more than the one before and gives more availability.
 9. The curve's last point is the order that's printed.
@@ -30,10 +27,12 @@
 11. The curve starts at the cheapest order found that meets the minimums and floors. Every point meets
     every floor, and only the last reaches a target.
 12. If no order is found that meets every goal within the limits, there's no report, and the exit code
-    is 4. A run whose limits are the cost and weight that the message gives succeeds.
+    is 4. A run whose limits are the cost and weight that the message gives succeeds. Lifting the limits
+    doesn't lift the caps.
 13. If the order made without goals meets them all, the run succeeds. With floors alone its
     availability is no lower, and with a target its cost is no higher.
-14. Without goals, nothing that goals need changes a report or a refusal.
+14. Without goals, nothing that goals need changes a report or a refusal. Without caps, nothing that
+    caps need does.
 
 ## Other rules that a user would notice
 - Money may be left unspent: packs that add less than a second of running time a year aren't ordered,
@@ -53,6 +52,7 @@
 - If the order made without goals meets every floor and there's no target, the search keeps that order.
   Only the curve is drawn afresh, and one of its points can still take the order's place.
 - The ten worst causes of downtime are shown, leaving out any that would print as 0.00%.
-- The report ends by naming machines that have no parts, and non-essential parts that no failure
-  calls for, in case uses.csv lacks a row.
+- TO CHECK names machines that have no parts, and non-essential parts that no failure calls for, in
+  case uses.csv lacks a row. It ends with each part whose packs equal its cap, in the order of parts.csv,
+  even if the cap is 0 or no more of the part would have been bought.
 - The same files, limits and target always give the same report.

@@ -365,7 +365,7 @@ pub fn Basket.squeeze_in(edit self, part: Size, surplus: Surplus) -> Bool {
 
   line = copy @order.lines[part]
   pack = line.supply.pack
-  if not pack.is_within(@order.limits) { return false }
+  if line.is_at_cap() or not pack.is_within(@order.limits) { return false }
 
   // The forecast gets the pack first, so that what it makes less useful is what goes.
   @forecast.set_stock(part, line.stock() + line.supply.pack_size)

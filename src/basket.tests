@@ -34,6 +34,15 @@ test "filling to the goals serves floors first, whatever the importance, and sto
   expect basket.reach() == is_met and basket.packs() == packs
 }
 
+test "nothing is squeezed out for a part that's at its cap" {
+  var mine = mine_of(["Truck,1,"], ["Tire,1,100,1,,,,", "Belt,1,100,1,,,,"], ["Truck,Tire,1,3"])
+  mine.parts[0].supply.cap = 0
+  limits = Load { price: 100, weight: 1 }
+  var basket = Basket(mine, Order.of_essentials(mine.parts.map(part => part.supply), limits), 12)
+  basket.add(1, 1)
+  expect not basket.squeeze_in(0, :useful) and basket.packs() == [0, 1]
+}
+
 test "a pack that a goal needs isn't trimmed, tidied away or squeezed out" {
   var basket = basket_for(89.35, 1000)
   basket.add(0, 5)

@@ -138,7 +138,7 @@ pub fn files_of(mine: Mine) -> Files {
   }
 
   for part in mine.parts {
-    Supply { pack, pack_size, on_hand, minimum } = part.supply
+    Supply { pack, pack_size, on_hand, minimum, .. } = part.supply
     percent = (part.scrapped_share * 100).round()
     repair = if percent == 100 { "," } else { "{part.repair_days},{percent}" }
     stock = "{blank_if_zero(on_hand)},{blank_if_zero(minimum)}"

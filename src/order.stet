@@ -1,5 +1,5 @@
 // The order for the sealift. An Order can only be changed here, so whatever a search does with one,
-// it stays within the limits and keeps every essential minimum.
+// it stays within the limits and the caps, and keeps every essential minimum.
 
 pub type Money = Decimal(2)
 pub type Kilograms = Decimal(3)
@@ -7,7 +7,7 @@ pub type Price = Money where it >= 0, "can't be negative"
 pub type Weight = Kilograms where it >= 0, "can't be negative"
 pub type Pieces = Int where it >= 0, "can't be negative"
 pub type PackSize = Int where it >= 1, "must be at least 1"
-pub type Packs = Int where it >= 0
+pub type Packs = Int where it >= 0, "can't be negative"
 
 // What some cargo costs and weighs, or the most that it may.
 pub data Load { price: Price, weight: Weight }
@@ -28,6 +28,7 @@ pub data Supply {
   pack_size: PackSize = 1,
   on_hand: Pieces = 0,
   minimum: Pieces = 0,  // This is 0 unless the part is essential.
+  cap: Packs? = none,   // the most packs that the supplier can deliver
 }
 
 // The fewest packs that bring the stock up to the minimum.
@@ -56,6 +57,9 @@ pub fn Line.load(self) -> Load {
 // The packs that could be left behind without breaking the minimum.
 pub fn Line.optional_packs(self) -> Int { @packs - @supply.essential_packs() }
 
+pub fn Line.is_at_cap(self) -> Bool { @supply.cap == @packs }
+pub fn Line.is_over_cap(self) -> Bool { @supply.cap is some(cap) and @packs > cap }
+
 spec fn cents(lines: [Line]) -> Int { lines.sum(line => line.packs * line.supply.pack.price.units) }
 
 spec fn grams(lines: [Line]) -> Int {
@@ -67,6 +71,10 @@ pub spec fn landed(line: Line) -> Int { line.supply.on_hand + line.packs * line.
 
 spec fn meets_minimum(line: Line) -> Bool { landed(line) >= line.supply.minimum }
 
+spec fn can_deliver(supply: Supply, packs: Int) -> Bool {
+  if supply.cap is some(cap) { packs <= cap }
+}
+
 // There's a line for every part, in the order of the parts, even if none of it is bought.
 pub type Order {
   pub readonly lines: List<Line>,
@@ -76,6 +84,7 @@ pub type Order {
   claim cents(@lines) <= @limits.price.units and grams(@lines) <= @limits.weight.units
   claim @total.price.units == cents(@lines) and @total.weight.units == grams(@lines)
   claim every line in @lines { meets_minimum(line) }
+  claim every line in @lines { can_deliver(line.supply, line.packs) }
 
 // Whether two orders are for the same parts and limits, whatever their quantities.
 pub spec fn has_same_terms(a: Order, b: Order) -> Bool {
@@ -88,21 +97,23 @@ spec fn packs_lacking(supply: Supply) -> Int {
   max(supply.minimum - supply.on_hand, 0).ceil_div(supply.pack_size)
 }
 
-// Whether the limits cover what the essential parts lack, in whole packs.
+// Whether the limits and the caps cover what the essential parts lack, in whole packs.
 pub spec fn minimums_fit(supplies: [Supply], limits: Load) -> Bool {
   supplies.sum(supply => packs_lacking(supply) * supply.pack.price.units) <= limits.price.units
     and supplies.sum(supply => packs_lacking(supply) * supply.pack.weight.units)
       <= limits.weight.units
+    and every supply in supplies { can_deliver(supply, packs_lacking(supply)) }
 }
 
 // The harm in a refusal: the planners could have made an order by hand that keeps every rule.
 pub proof fn minimums_fit_if_any_order_does(lines: [Line], limits: Load) {
-  require every line in lines { meets_minimum(line) }
+  require every line in lines { meets_minimum(line) and can_deliver(line.supply, line.packs) }
   require cents(lines) <= limits.price.units and grams(lines) <= limits.weight.units
   claim minimums_fit(lines.map(line => line.supply), limits)
 }
 
-// The essential minimums don't fit. `needed` is none if their total is too large to count.
+// The essential minimums don't fit the limits or the caps. `needed` is none if their total is too
+// large to count.
 pub data Refusal { lines: List<Line>, needed: Load? }
 
 // Returns none if a total overflows.
@@ -137,12 +148,16 @@ fn essential_lines(supplies: [Supply]) -> List<Line> {
 // Every order starts here, with just what the essential parts lack.
 pub fn Order.of_essentials(supplies: [Supply], limits: Load) -> Order {
   spec least = essential_lines(supplies)
-  claim fails == (cents(least) > limits.price.units or grams(least) > limits.weight.units)
+  claim fails
+    == (cents(least) > limits.price.units
+      or grams(least) > limits.weight.units
+      or any line in least { not can_deliver(line.supply, line.packs) })
   claim succeeds == minimums_fit(supplies, limits)
   claim if succeeds { result.limits == limits and result.lines == least }
 
   lines = essential_lines(supplies)
   needed = total_of(lines)
+  if lines.any(line => line.is_over_cap()) { fail Refusal { lines, needed } }
   if needed is some(total) and total.is_within(limits) { return Order { lines, total, limits } }
   fail Refusal { lines, needed }
 }
@@ -172,23 +187,25 @@ pub fn Order.room(self) -> Load {
   Load { price: @limits.price - @total.price, weight: @limits.weight - @total.weight }
 }
 
-// How many more packs of a part fit, up to `wanted`.
+// How many more packs of a part fit the limits and its cap, up to `wanted`.
 pub fn Order.packs_that_fit(self, part: Size, wanted: Packs) -> Packs {
   require part < @lines.size
-  spec one = @lines[part].supply.pack
-  claim result <= wanted and has_room(self, one, result)
-  claim result == wanted or not has_room(self, one, result + 1)
+  claim result <= wanted and has_room(self, @lines[part], result)
+  claim result == wanted or not has_room(self, @lines[part], result + 1)
 
   pack = @lines[part].supply.pack
   var packs = wanted
+  if @lines[part].supply.cap is some(cap) { packs = min(packs, cap - @lines[part].packs) }
   if pack.price > 0 { packs = min(packs, @room().price.units / pack.price.units) }
   if pack.weight > 0 { packs = min(packs, @room().weight.units / pack.weight.units) }
   packs
 }
 
-spec fn has_room(order: Order, pack: Load, packs: Int) -> Bool {
+spec fn has_room(order: Order, line: Line, packs: Int) -> Bool {
+  pack = line.supply.pack
   order.total.price.units + packs * pack.price.units <= order.limits.price.units
     and order.total.weight.units + packs * pack.weight.units <= order.limits.weight.units
+    and can_deliver(line.supply, line.packs + packs)
 }
 
 // Adds as many of the packs as fit.

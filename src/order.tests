@@ -50,3 +50,19 @@ test "removing stops at the minimum" {
   order.remove(0, 100)
   expect order.lines[0].packs == 3 and order.total == Load { price: 91.50, weight: 6.750 }
 }
+
+test "adding stops at the cap, which counts packs and not the stock on hand" {
+  (cap, packs) = each((3, 3), (4, 4), (8, 8), (9, 8))
+  var order = Order.of_essentials([Supply { ..filters, cap }], no_limits)
+  order.add(0, 2)
+  order.add(0, 3)
+  expect order.lines[0].packs == packs and order.lines[0].is_at_cap() == (packs == cap)
+}
+
+test "a minimum that needs more packs than the cap is refused, whatever the limits" {
+  expect Order.of_essentials(
+    [pump, Supply { ..filters, cap: each(0, 2) }],
+    no_limits,
+  ) fails Refusal { .. }
+  expect Order.of_essentials([Supply { ..filters, on_hand: 30, cap: 0 }], no_limits) succeeds
+}

@@ -2,7 +2,7 @@
 import random { Rng }
 import ./mine { Fitting, Machine, Mine, Part }
 import ./order { Kilograms, Load, Money, Supply }
-import ./samples { floors_header, machines_header, parts_header, uses_header }
+import ./samples { caps_header, floors_header, machines_header, parts_header, uses_header }
 
 // How the parts are fitted in each other. Those that are in no assembly are fitted in a machine.
 pub type Shape =
@@ -131,6 +131,8 @@ pub fn files_of(mine: Mine) -> Files {
   has_floors = mine.machines.any(machine => machine.floor is not none)
   header = if has_floors { floors_header } else { machines_header }
   var files = Files { machines: header, parts: parts_header, uses: uses_header }
+  has_caps = mine.parts.any(part => part.supply.cap is not none)
+  if has_caps { files.parts = caps_header }
   for machine in mine.machines {
     floor = if machine.floor is some(goal) { ",{goal}" } else if has_floors { "," } else { "" }
     files.machines.add("{machine.name},{machine.count},{machine.importance}{floor}\n")
@@ -138,11 +140,12 @@ pub fn files_of(mine: Mine) -> Files {
   }
 
   for part in mine.parts {
-    Supply { pack, pack_size, on_hand, minimum, .. } = part.supply
+    Supply { pack, pack_size, on_hand, minimum, cap } = part.supply
     percent = (part.scrapped_share * 100).round()
     repair = if percent == 100 { "," } else { "{part.repair_days},{percent}" }
     stock = "{blank_if_zero(on_hand)},{blank_if_zero(minimum)}"
-    files.parts.add("{part.name},{pack_size},{pack.price},{pack.weight},{stock},{repair}\n")
+    most = if cap is some(packs) { ",{packs}" } else if has_caps { "," } else { "" }
+    files.parts.add("{part.name},{pack_size},{pack.price},{pack.weight},{stock},{repair}{most}\n")
     files.uses.add(use_rows(part.name, part.subparts, mine))
   }
 

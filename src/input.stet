@@ -4,7 +4,7 @@ import graph
 import unicode
 import ./goal { Goal }
 import ./mine { Fitting, Machine, Mine, Part }
-import ./order { Load, Price, Supply, Weight }
+import ./order { Load, Packs, Price, Supply, Weight }
 
 pub table Sheet | file_name: Str {
   machines      | "machines.csv"
@@ -27,7 +27,7 @@ type PiecesInPack = Int where 1 <= it <= max_pieces, "must be from 1 to 10^15"
 
 // Even a column that may be left blank has to be there. Otherwise a misspelled heading would
 // silently drop the mine's stock or its essential minimums. Only these may be left out.
-const optional_columns: [Str] = ["floor_percent"]
+const optional_columns: [Str] = ["floor_percent", "max_packs"]
 
 data MachineRow { machine: Name, count: Count, importance: Importance?, floor_percent: Goal? }
 
@@ -40,6 +40,7 @@ data PartRow {
   essential_minimum: PieceCount?,
   repair_days: Measure?,
   scrap_percent: Percent?,
+  max_packs: Packs?,
 }
 
 data UseRow { parent: Name, part: Name, quantity: Count, failures_per_year: Measure }
@@ -128,6 +129,7 @@ fn Draft.add_part(edit self, row: PartRow) {
     pack_size: row.pack_size,
     on_hand: row.on_hand else 0,
     minimum: row.essential_minimum else 0,
+    cap: row.max_packs,
   }
 
   @parts.push(Part {

@@ -1,6 +1,6 @@
 import random
 import ./drawn_mines { Shape, draw_mine, files_of }
-import ./samples { floors_header, machines_header, mine_of, parts_header, uses_header }
+import ./samples { caps_header, floors_header, machines_header, mine_of, parts_header, uses_header }
 
 const pump = "Pump,1,900.50,40,2,3,14,10"
 const seal = "Seal,10,25,0.125,,,,"
@@ -160,4 +160,21 @@ test "a floor is above 0 and at most 100, with up to two decimals" {
   }
 
   panic("the floor was accepted")
+}
+
+test "a cap may be given, left blank, or have no column" {
+  rows = "A,1,1,1,,,,,\nB,1,1,1,,,,,0\nC,12,1,1,5,,,, 3 \nD,1,1,1,,,,,9223372036854775807"
+  found = parse(machines_header + "Truck,1,", caps_header + rows, uses_header)
+  expect found.parts.map(part => part.supply.cap) == [none, 0, 3, Int.max_value()]
+  expect mine_of(["Truck,1,"], [seal], []).parts[0].supply.cap is none
+}
+
+test "a cap is a whole number, 0 or more" {
+  cap = each("-1", "1.5", "0.1", "nan", "inf", "none", "2 packs", "\"1,000\"")
+  _ = parse(machines_header + "Truck,1,", caps_header + "{seal},{cap}", uses_header) catch e {
+    expect e.sheet is :parts and e.message.contains("max_packs") and e.message.contains("line 2")
+    return
+  }
+
+  panic("the cap was accepted")
 }

@@ -4,7 +4,7 @@ import server/scenarios { CommandResult, run_command, write_file }
 import ./audit { audit_refusal, audit_report }
 import ./drawn_mines { Shape, draw_limits, draw_mine, essential_load, files_of }
 import ./every_order { Asked, draw_goals, every_outcome }
-import ./samples { floors_header, machines_header, parts_header, uses_header }
+import ./samples { caps_header, floors_header, machines_header, parts_header, uses_header }
 
 const machines = machines_header + "Truck,2,\n"
 const parts = parts_header + "Pump,1,1000,40,,,10,\nSeal,5,50,0.5,1,,,\nMask,4,200,3,1,6,,\n"
@@ -417,5 +417,60 @@ test "a drawn mine's report meets its goals by its own figures, which add up" wi
       expect result.exit_code == 0 and result.stderr == ""
       audit_report(mine, limits, result.stdout, goals.target)
     }
+  })
+}
+
+// Caps.
+
+// Runs the command with parts that have a column of caps.
+fn run_capped(machine_file: Str, part_rows: Str, use_rows: Str, options: Str) -> CommandResult {
+  write_file("mine/machines.csv", machine_file)
+  write_file("mine/parts.csv", caps_header + part_rows)
+  write_file("mine/uses.csv", uses_header + use_rows)
+  run_command("mine {options}")
+}
+
+const truck_and_generator = machines_header + "Truck,1,5\nGenerator,1,\n"
+
+fn run_with_caps(machine_file: Str, tires: Str, brushes: Str, options: Str) -> CommandResult {
+  part_rows = "Tire,1,100,10,,,,,{tires}\nBrush,1,100,2,,,,,{brushes}\n"
+  run_capped(machine_file, part_rows, "Truck,Tire,1,3\nGenerator,Brush,1,1\n", options)
+}
+
+test "a cap that isn't a whole number exits with 2" with scenarios {
+  with_mine(() => {
+    result =
+      run_with_caps(truck_and_generator, tires: "1.5", brushes: "", "--budget 400 --weight 100")
+    expect result.exit_code == 2 and result.stdout == "" and result.stderr.contains("max_packs")
+  })
+}
+
+test "caps that are blank or never reached change nothing" with scenarios {
+  with_mine(() => {
+    rows = parts.trim_prefix(parts_header).replace("\n", ",{each("", "9223372036854775807")}\n")
+    write_file("mine/parts.csv", caps_header + rows)
+    expect run_command("mine --budget 1500 --weight 100") == printed(expected_plan)
+  })
+}
+
+test "a minimum that's over its cap is refused, before the goals are looked at" with scenarios {
+  (options, other_reason) = each(
+    ("--budget 1500 --weight 100", ""),
+    ("--budget 1500 --weight 100 --target 100", ""),
+    ("--budget 409 --weight 100", "cost 410.00, which is 1.00 over the budget, and "),
+  )
+
+  with_mine(() => {
+    expect run_capped(machines, "Mask,4,200,3,1,6,,,1\nBelt,1,10,1,,1,,,1\n", "", options)
+      == CommandResult {
+        exit_code: 1,
+        stderr: """
+          spares: the plan is refused: the essential minimums {other_reason}need 2 packs of Mask, which is over its cap of 1
+          Part  Packs    Cost     kg
+          Mask      2  400.00  6.000
+          Belt      1   10.00  1.000
+
+          """,
+      }
   })
 }

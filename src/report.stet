@@ -187,6 +187,13 @@ pub fn of_refusal(mine: Mine, limits: Load, refusal: Refusal) -> Text {
   var rows = List<List<Text>>()
   for part, line in refusal.lines {
     if line.packs == 0 { continue }
+    if line.supply.cap is some(cap) and line.is_over_cap() {
+      name = printf.replace_control_chars(mine.parts[part].name)
+      reasons.push(
+        "need {line.packs.with_noun("pack")} of {name}, which is over its cap of {cap.with_commas()}"
+      )
+    }
+
     load = line.load()
     rows.push([
       mine.parts[part].name,

@@ -8,6 +8,7 @@ pub const floors_header = "machine,count,importance,floor_percent\n"
 pub const parts_header =
   "part,pack_size,pack_price,pack_kg,on_hand,essential_minimum,repair_days,scrap_percent\n"
 
+pub const caps_header = parts_header.replace("\n", ",max_packs\n")
 pub const uses_header = "parent,part,quantity,failures_per_year\n"
 
 // Takes the rows of the three files, without their headers.

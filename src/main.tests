@@ -474,3 +474,82 @@ test "a minimum that's over its cap is refused, before the goals are looked at" 
       }
   })
 }
+
+const cap_report: [u8] = embed "../test/cap.out"
+const cap_of_zero: [u8] = embed "../test/cap_of_zero.out"
+const cap_and_target: [u8] = embed "../test/cap_and_target.out"
+
+test "what a capped part can't take goes to another, which can also reach a target" with scenarios {
+  (tires, brushes, options, report) = each(
+    ("2", "", "--budget 400 --weight 100", cap_report),
+    ("0", "9", "--budget 300 --weight 100", cap_of_zero),
+    ("2", "", "--budget 5000 --weight 500 --target 80", cap_and_target),
+  )
+
+  with_mine(() => {
+    expect run_with_caps(truck_and_generator, tires, brushes, options) == printed(report)
+  })
+}
+
+const all_at_caps: [u8] = embed "../test/all_at_caps.out"
+
+test "a cap counts ordered packs, and not pieces or the stock on hand" with scenarios {
+  with_mine(() => {
+    expect printed(all_at_caps) == run_capped(
+      machines_header + "Truck,2,\nMill,1,\nPump,1,\n",
+      "Tire,2,300,20,1,,,,1\nLiner,1,300,50,1,,,,1\nMotor,1,300,30,,,60,20,2\n",
+      "Truck,Tire,1,2\nMill,Liner,1,0.5\nPump,Motor,1,2\n",
+      "--budget 5000 --weight 500",
+    )
+  })
+}
+
+const cap_and_floor: [u8] = embed "../test/cap_and_floor.out"
+
+test "a cap holds above a floor" with scenarios {
+  with_mine(() => {
+    kinds = floors_header + "Truck,1,5,\nGenerator,1,,85\n"
+    expect run_with_caps(kinds, tires: "3", brushes: "", "--budget 600 --weight 100")
+      == printed(cap_and_floor)
+  })
+}
+
+test "lifting both limits doesn't lift the caps" with scenarios {
+  (kinds, options, ending) = each<(Text, Str, Str)>(
+    (
+      truck_and_generator,
+      "--budget 400 --weight 100 --target 81",
+      "costs 500.00 and weighs 26 kg.\n",
+    ),
+    (
+      floors_header + "Truck,1,5,90\nGenerator,1,,\n",
+      "--budget 5000 --weight 500",
+      "no order was found that meets every goal.\n",
+    ),
+  )
+
+  with_mine(() => {
+    result = run_with_caps(kinds, tires: "2", brushes: "", options)
+    expect result.exit_code == 4 and result.stdout == "" and result.stderr.ends_with(ending)
+  })
+}
+
+test "the parts at their caps come last in TO CHECK, in the order of parts.csv" with scenarios {
+  with_mine(() => {
+    result = run_capped(
+      machines + "Mill,1,\n",
+      "Rag,1,1,0,,1200,,,1200\nBelt,1,100,1,,,,,5\n\"Fan\nbelt\",1,1,1,,,,,0\nLamp,1,1,1,,,,,1\n",
+      "Truck,Belt,1,3\nTruck,Lamp,1,1\n",
+      "--budget 1601 --weight 100",
+    )
+
+    expect result.stdout.cut_text("TO CHECK\n").1 == """
+      Mill has no parts listed, so it counts as always available.
+      No failure calls for Fan\u{fffd}belt, so none is ordered.
+      Rag is at its cap of 1,200.
+      Fan\u{fffd}belt is at its cap of 0.
+      Lamp is at its cap of 1.
+
+      """
+  })
+}

@@ -121,9 +121,10 @@ fn cause_table(mine: Mine, planned: Forecast) -> Text {
   table_of(["Part", "Why", "Mostly holds up", "Short", "Lost"], rows, text_columns: 3)
 }
 
-// These may be meant, but they're also what a row that's missing from uses.csv looks like.
-fn warnings(mine: Mine, planned: Forecast) -> List<Text> {
+fn warnings(mine: Mine, order: Order, planned: Forecast) -> List<Text> {
   var lines = List<Text>()
+
+  // These may be meant, but they're also what a row that's missing from uses.csv looks like.
   for machine in mine.machines {
     if machine.parts.is_empty() {
       lines.push("{machine.name} has no parts listed, so it counts as always available.")
@@ -136,6 +137,12 @@ fn warnings(mine: Mine, planned: Forecast) -> List<Text> {
     }
   }
 
+  for part, line in order.lines {
+    if line.is_at_cap() {
+      lines.push("{mine.parts[part].name} is at its cap of {line.packs.with_commas()}.")
+    }
+  }
+
   lines.map(line => printf.replace_control_chars(line))
 }
 
@@ -144,6 +151,7 @@ pub fn of_plan(mine: Mine, curve: Curve, target: Goal? = none) -> Text {
   spec placed = curve.points[curve.points.size - 1].order
   claim before summary(shown, _, _, _) { shown == placed }
   claim before order_table(_, shown, _) { shown == placed }
+  claim before warnings(_, shown, _) { shown == placed }
   claim before curve_table(shown) { identical(shown, curve.points) }
 
   // Both of the summary's forecasts count the stock at the mine.
@@ -164,7 +172,7 @@ pub fn of_plan(mine: Mine, curve: Curve, target: Goal? = none) -> Text {
     "LIKELIEST CAUSES OF DOWNTIME\n{cause_table(mine, planned)}",
   ]
 
-  to_check = warnings(mine, planned)
+  to_check = warnings(mine, order, planned)
   if not to_check.is_empty() { sections.push("TO CHECK\n{to_check.join("\n")}\n") }
   sections.join("\n")
 }

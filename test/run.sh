@@ -37,6 +37,14 @@ sed '1s/$/,floor_percent/; 1!s/$/,/; /^Ball mill/s/$/98/' "$example"/machines.cs
 grep -q '^Availability  94\.80%' out
 grep -q '^Ball mill  *1  *98\.00%  *35\.29%  *98\.39%' out
 
+# The ticket for caps asks for at least 94.4%. README.md quotes the figure.
+mkdir capped
+cp "$example"/machines.csv "$example"/uses.csv capped
+sed '1s/$/,max_packs/; 1!s/$/,/; /^Tire/s/$/6/' "$example"/parts.csv > capped/parts.csv
+"$PROGRAM" capped --budget 250000 --weight 12000 > out
+grep -q '^Availability  94\.[4-9]' out
+test "$(tail -1 out)" = 'Tire is at its cap of 6.'
+
 "$PROGRAM" --help > out
 grep -q floor_percent out
 grep -q -e '--target PERCENT' out

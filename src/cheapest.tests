@@ -3,7 +3,7 @@ import ./drawn_mines { Shape, draw_limits, draw_mine }
 import ./every_order { Asked, draw_goals, every_outcome, meets }
 import ./forecast { Forecast, full_intervals }
 import ./goal { Goal }
-import ./samples { floors_header, mine_of }
+import ./samples { floors_header, mine_of, with_caps }
 
 fn essentials_of(mine: Mine) -> Order {
   Order.of_essentials(mine.parts.map(part => part.supply), no_limits)
@@ -118,5 +118,22 @@ test "when supplies needn't last the year, they go to the floor and then to the 
 
   // A fifth of a year of the crusher costs 60,000, and seven tenths of the mill 70,000.
   order = try without_limits(mine, Goals(mine, 30), essentials_of(mine))
+  expect order.total.price < 132_000
+}
+
+test "a target goes to another machine, when a capped subpart makes the cheapest one dear" {
+  set_time_limit(120s)
+  mine = mine_of(
+    ["Mill,1,", "Kiln,1,"],
+    ["Drum,1,40,0,,,0,", "Ball,1,1,0,,,,", "Bit,1,9,0,,,,", "Brick,1,5,0,,,,", "Burner,1,15,0,,,,"],
+    [
+      "Mill,Drum,1,0", "Drum,Ball,1,10000", "Mill,Bit,1,10000", "Kiln,Brick,1,10000",
+      "Kiln,Burner,1,10000",
+    ],
+  )
+
+  // A tenth of a year of the mill costs 10,000, and six tenths of the kiln 120,000.
+  capped = with_caps(mine, [("Ball", 1000)])
+  order = try without_limits(capped, Goals(capped, 35), essentials_of(capped))
   expect order.total.price < 132_000
 }

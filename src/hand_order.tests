@@ -25,14 +25,14 @@ pub fn draw_hungry_mine(shape: Shape, edit rng: Rng) -> Mine {
 }
 
 // The packs that cover each part's expected need up to its own last day, and `margin` standard
-// deviations more.
+// deviations more, as far as its cap allows.
 fn packs_to_last(mine: Mine, demand: Demand, last_days: [Int], margin: F64) -> List<Int> {
   List.filled_by(mine.parts.size, part => {
     supply = mine.parts[part].supply
     need =
       demand.parts[part].scrapped[last_days[part]] + demand.parts[part].in_repair[last_days[part]]
     lacking = (need + margin * need.sqrt() - F64(supply.on_hand)) / F64(supply.pack_size)
-    max(lacking.ceil().to_int_clamped(0, 1_000_000_000), packs_needed(supply))
+    max(lacking.ceil().to_int_clamped(0, supply.cap else 1_000_000_000), packs_needed(supply))
   })
 }
 
@@ -50,13 +50,34 @@ pub fn draw_short_limits(mine: Mine, edit rng: Rng) -> Load {
   }
 }
 
+// Caps about a third of the parts, at up to nine tenths of a year's needs.
+pub fn draw_short_caps(edit mine: Mine, edit rng: Rng) {
+  year = packs_to_last(mine, daily_demand(mine), mine.parts.map(_ => 365), 0)
+  for at, edit part in mine.parts {
+    if rng.chance(0.35) {
+      part.supply.cap = max(year[at] * rng.below(10) / 10, packs_needed(part.supply))
+    }
+  }
+}
+
 // Makes a part last until at least this day, and all that's inside it.
 fn stretch(mine: Mine, part: Size, day: Int, edit last_days: List<Int>) {
   last_days[part] = max(last_days[part], day)
   for fitting in mine.parts[part].subparts { stretch(mine, fitting.part, day, edit last_days) }
 }
 
-// Takes each group of machines in turn, and supplies it for as many days as the limits still allow.
+// Whether a machine's own parts can be made to last this long within their caps.
+fn caps_allow(mine: Mine, demand: Demand, machine: Int, day: Int) -> Bool {
+  mine.machines[machine].parts.all(fitting => {
+    supply = mine.parts[fitting.part].supply
+    cap = supply.cap else return true
+    need = demand.parts[fitting.part]
+    need.scrapped[day] + need.in_repair[day] <= F64(supply.on_hand + cap * supply.pack_size)
+  })
+}
+
+// Takes each group of machines in turn, and supplies it for as many days as the limits and the caps
+// still allow.
 fn hand_order(
   mine: Mine,
   demand: Demand,
@@ -69,6 +90,7 @@ fn hand_order(
     for day in 1..=365 {
       var longer = copy last_days
       for machine in group {
+        if not caps_allow(mine, demand, machine, day) { continue }
         for fitting in mine.machines[machine].parts {
           stretch(mine, fitting.part, day, edit longer)
         }

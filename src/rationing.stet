@@ -1,8 +1,10 @@
 // When the limits can't supply every machine for the whole year, some have to stop early. This
-// guesses which, and when, from the parts' average use alone.
+// guesses which, and when, from the parts' average use and from what the caps allow.
 import graph
 import ./basket { Basket }
 import ./demand { days_in_year }
+import ./forecast { Forecast }
+import ./order { Supply }
 
 // Shares of the money and the weight that the order has free.
 data Cost { price: F64 = 0, weight: F64 = 0 }
@@ -14,20 +16,47 @@ fn Cost.add(edit self, other: Cost, times: F64 = 1) {
 
 fn Cost.larger_share(self) -> F64 { max(@price, @weight) }
 
-// A part's use by the whole mine, and the stock that's planned so far, both in packs.
-data Ration { daily_use: F64, stock: F64, pack: Cost }
+// No part can run short with this many pieces.
+const plenty = 1_000_000_000_000_000
 
-fn Ration.lack_by(self, day: F64) -> F64 { max(0, @daily_use * day - @stock) }
+fn stock_at_cap(supply: Supply) -> Int {
+  cap = supply.cap else return plenty
+  Int(min(i128(supply.on_hand) + i128(cap) * i128(supply.pack_size), plenty))
+}
 
-fn rations_of(basket: Basket) -> List<Ration> {
+// The forecast if the suppliers delivered all that they can. Only the caps cause its shortages.
+fn forecast_at_caps(basket: Basket) -> Forecast {
+  var forecast = copy basket.forecast
+  forecast.restock(basket.order.lines.map(line => stock_at_cap(line.supply)))
+  forecast
+}
+
+// What the whole mine wants of a part by each checkpoint, and the stock that's planned so far, both
+// in packs.
+data Ration { wanted: List<F64>, stock: F64, pack: Cost }
+
+fn Ration.lack_by(self, checkpoint: Int) -> F64 { max(0, @wanted[checkpoint] - @stock) }
+
+fn rations_of(basket: Basket, at_caps: Forecast) -> List<Ration> {
   room = basket.order.room()
+  checkpoints = basket.forecast.demand.checkpoints
   List.filled_by(basket.order.lines.size, part => {
     line = basket.order.lines[part]
     need = basket.forecast.demand.parts[part]
     last = need.scrapped.size - 1
     pack_size = F64(line.supply.pack_size)
+    daily_use = (need.scrapped[last] + need.in_repair[last]) / F64(days_in_year) / pack_size
     Ration {
-      daily_use: (need.scrapped[last] + need.in_repair[last]) / F64(days_in_year) / pack_size,
+      wanted: List.filled_by(checkpoints.size, at => {
+        // Spare assemblies have to stand in for those that wait on a capped subpart.
+        waiting = need.waits.sum(
+          wait => wait.shares[at] * at_caps.outlooks[wait.subpart].shortages[at].mean
+        )
+        min(
+          daily_use * checkpoints[at].day + waiting / pack_size,
+          F64(at_caps.stock[part]) / pack_size,
+        )
+      }),
       stock: F64(line.stock()) / pack_size,
       pack: Cost {
         price: F64(line.supply.pack.price) / F64(max(room.price, 0.01)),
@@ -37,10 +66,10 @@ fn rations_of(basket: Basket) -> List<Ration> {
   })
 }
 
-fn cost_to_last(rations: [Ration], parts: [Size], day: F64) -> Cost {
+fn cost_to_last(rations: [Ration], parts: [Size], checkpoint: Int) -> Cost {
   var cost = Cost {}
   for part in parts {
-    cost.add(rations[part].pack, times: rations[part].lack_by(day))
+    cost.add(rations[part].pack, times: rations[part].lack_by(checkpoint))
   }
 
   cost
@@ -74,21 +103,27 @@ pub fn Rationing.new(basket: Basket, first_runs: [Int] = []) -> Rationing {
   checkpoints = basket.forecast.demand.checkpoints
   weights = basket.forecast.machine_weights
   parts = parts_by_machine(basket)
-  var rations = rations_of(basket), spent = Cost {}, extensions = List<Extension>()
+  at_caps = forecast_at_caps(basket)
+
+  // However well a machine is supplied, it runs only as much as the caps let it.
+  chances = at_caps.machine_losses().map(losses => losses.map(loss => (-loss).exp()))
+  var rations = rations_of(basket, at_caps), spent = Cost {}, extensions = List<Extension>()
   var runs = List.filled(weights.size, 0), running = List.filled_by(weights.size, at => Size(at))
   while spent.larger_share() <= 1 {
     position = running.find_min_by(machine => {
       if runs[machine] < (first_runs.get(machine) else 0) { return -1.0 }
-      next = checkpoints[runs[machine]]
-      cost_to_last(rations, parts[machine], next.day).larger_share() / weights[machine]
-        / next.weight
+      next = runs[machine]
+      if chances[machine][next] == 0 { return F64.infinity() }
+      cost_to_last(rations, parts[machine], next).larger_share() / weights[machine]
+        / checkpoints[next].weight / chances[machine][next]
     }) else break
 
     machine = running[position]
-    next = checkpoints[runs[machine]]
-    spent.add(cost_to_last(rations, parts[machine], next.day))
-    for part in parts[machine] { rations[part].stock += rations[part].lack_by(next.day) }
-    extensions.push(Extension { machine, gain: weights[machine] * next.weight })
+    next = runs[machine]
+    spent.add(cost_to_last(rations, parts[machine], next))
+    for part in parts[machine] { rations[part].stock += rations[part].lack_by(next) }
+    gain = weights[machine] * checkpoints[next].weight * chances[machine][next]
+    extensions.push(Extension { machine, gain })
     runs[machine] += 1
     if runs[machine] == checkpoints.size { _ = running.remove(position) }
   }

@@ -25,6 +25,17 @@ pub fn mine_of(
   )
 }
 
+// The same mine, with a cap for each of the parts that are named.
+pub fn with_caps(take mine: Mine, caps: [(Str, Int)]) -> Mine {
+  for (name, cap) in caps {
+    edit part =
+      mine.parts.first_where(part => part.name == name) else panic("the mine has that part")
+    part.supply.cap = cap
+  }
+
+  mine
+}
+
 const example_machines: [u8] = embed "../example/machines.csv"
 const example_parts: [u8] = embed "../example/parts.csv"
 const example_uses: [u8] = embed "../example/uses.csv"

@@ -3,9 +3,9 @@ import ./cheapest
 import ./drawn_mines { Shape, draw_mine, draw_limits, load_of }
 import ./every_order { draw_goals, every_outcome, meets }
 import ./forecast { Forecast }
-import ./hand_order { best_by_hand, draw_hungry_mine, draw_short_limits }
+import ./hand_order { best_by_hand, draw_hungry_mine, draw_short_caps, draw_short_limits }
 import ./order { Kilograms, Money, Price, Weight }
-import ./samples { example_mine, floors_header, mine_of }
+import ./samples { example_mine, floors_header, mine_of, with_caps }
 
 fn packs_for(mine: Mine, price: Price, weight: Weight) -> List<Int> {
   choose_order(mine, Load { price, weight }).lines.map(line => Int(line.packs))
@@ -335,5 +335,38 @@ test "on small mines whose best order misses a floor, the order is the best one 
     expect outcomes.all(
       other => other.figures.mine < found.mine + 1e-6 or not meets(other.figures, floors)
     )
+  }
+}
+
+test "money isn't spent on a machine for the days after a cap has stopped it" {
+  set_time_limit(120s)
+  mine = mine_of(
+    ["Crusher,1,", "Kiln,1,", "Mill,1,3"],
+    [
+      "Liner,1,34,0,,,,", "Brick,1,1,0,,,,", "Burner,1,27,0,,,,", "Ball,1,19,0,,,,",
+      "Bit,1,17,0,,,,",
+    ],
+    [
+      "Crusher,Liner,1,10000", "Kiln,Brick,1,10000", "Kiln,Burner,1,3000", "Mill,Ball,1,3000",
+      "Mill,Bit,1,10000",
+    ],
+  )
+
+  // The balls last three tenths of a year, for 68,100 with the bits. The rest runs the kiln for
+  // 68%.
+  chosen = packs_for(with_caps(mine, [("Ball", 900)]), 130_000, 0)
+  expect Forecast(mine, 96, chosen).availability() > 0.316 - 0.015
+}
+
+test "with caps that can't last the year either, the order is about as good as a planner's" {
+  set_time_limit(120s)
+  shape = each(Shape.all)
+  var rng = random.new(u64(Int(shape)))
+  for _ in 0..4 {
+    var mine = draw_hungry_mine(shape, edit rng)
+    limits = draw_short_limits(mine, edit rng)
+    draw_short_caps(edit mine, edit rng)
+    found = Forecast(mine, 96, choose_order(mine, limits).stock()).availability()
+    expect found > best_by_hand(mine, limits) - 0.02
   }
 }

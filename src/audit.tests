@@ -71,6 +71,7 @@ fn audit_order(mine: Mine, report: Str) -> List<Int> {
     supply = part.supply
     pieces = packs[at] * supply.pack_size
     expect packs[at] >= 0 and supply.on_hand + pieces >= supply.minimum
+    expect if supply.cap is some(cap) { packs[at] <= cap }
     if packs[at] == 0 { continue }
 
     var row: List<Text> = [part.name, "{packs[at]}", "{pieces}", "{supply.on_hand}"]
@@ -119,6 +120,18 @@ fn audit_causes(mine: Mine, plain: PlainForecast, availability: F64, report: Str
   }
 }
 
+// The report ends with the parts that are at their caps, and names no others.
+fn audit_caps(mine: Mine, packs: [Int], report: Str) {
+  var expected = List<Text>()
+  for at, part in mine.parts {
+    if part.supply.cap is some(cap) and packs[at] == cap {
+      expected.push("{part.name} is at its cap of {cap}.\n")
+    }
+  }
+
+  expect report.ends_with(expected.join("")) and report.count("its cap") == expected.size
+}
+
 pub fn audit_report(mine: Mine, limits: Load, report: Str, target: Goal? = none) {
   packs = audit_order(mine, report)
   total = load_of(mine, packs)
@@ -156,13 +169,18 @@ pub fn audit_report(mine: Mine, limits: Load, report: Str, target: Goal? = none)
 
   audit_curve(mine, limits, total, overall(mine, after), report)
   audit_causes(mine, planned, overall(mine, after), report)
+  audit_caps(mine, packs, report)
 }
 
-// A refusal names just the limits that are too low, and lists what the minimums need.
+// A refusal names just the limits and the caps that are too low, and lists what the minimums need.
 pub fn audit_refusal(mine: Mine, limits: Load, message: Str) {
   needed = essential_load(mine)
   expect message.contains("over the budget") == (needed.price > limits.price)
   expect message.contains("over the allowance") == (needed.weight > limits.weight)
+  for part in mine.parts {
+    is_over = part.supply.cap is some(cap) and packs_needed(part.supply) > cap
+    expect message.contains("of {part.name}, which is over its cap") == is_over
+  }
 
   lacking = mine.parts.filter(part => packs_needed(part.supply) > 0)
   expect words_of(message)[2..] == lacking.map(part => {

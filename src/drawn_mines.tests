@@ -90,6 +90,13 @@ pub fn packs_needed(supply: Supply) -> Int {
   packs
 }
 
+// Caps each part with this chance, at up to three packs more than its minimum needs.
+pub fn draw_caps(edit mine: Mine, chance: F64, edit rng: Rng) {
+  for edit part in mine.parts {
+    if rng.chance(chance) { part.supply.cap = packs_needed(part.supply) + rng.below(4) }
+  }
+}
+
 pub fn load_of(mine: Mine, packs: [Int]) -> Load {
   var load = Load { price: 0, weight: 0 }
   for at, part in mine.parts {

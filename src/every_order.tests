@@ -29,12 +29,13 @@ fn add_outcomes(
       add_outcomes(mine, limits, edit forecast, part + 1, load, edit outcomes)
     }
 
+    if supply.cap is some(cap) and stock == supply.on_hand + cap * supply.pack_size { break }
     stock += supply.pack_size
     load = Load { price: load.price + supply.pack.price, weight: load.weight + supply.pack.weight }
   }
 }
 
-// Every order that meets the minimums within the limits.
+// Every order that meets the minimums within the limits and the caps.
 pub fn every_outcome(mine: Mine, limits: Load) -> List<Outcome> {
   var forecast = Forecast(mine, full_intervals, mine.parts.map(_ => 0)), outcomes = List<Outcome>()
   add_outcomes(mine, limits, edit forecast, 0, Load { price: 0, weight: 0 }, edit outcomes)

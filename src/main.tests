@@ -2,7 +2,9 @@
 import random
 import server/scenarios { CommandResult, run_command, write_file }
 import ./audit { audit_refusal, audit_report }
-import ./drawn_mines { Shape, draw_limits, draw_mine, essential_load, files_of }
+import ./drawn_mines {
+  Shape, draw_caps, draw_limits, draw_mine, essential_load, files_of, packs_needed,
+}
 import ./every_order { Asked, draw_goals, every_outcome }
 import ./samples { caps_header, floors_header, machines_header, parts_header, uses_header }
 
@@ -551,5 +553,29 @@ test "the parts at their caps come last in TO CHECK, in the order of parts.csv" 
       Lamp is at its cap of 1.
 
       """
+  })
+}
+
+test "a drawn mine's report keeps its caps, and a cap that's a pack too low is refused"
+    with scenarios {
+  set_time_limit(120s)
+  shape = each(Shape.all)
+  var rng = random.new(u64(Int(shape)))
+  with_mine(() => {
+    for _ in 0..6 {
+      var mine = draw_mine(shape, 5, edit rng)
+      essential = rng.below(5)
+      mine.parts[essential].supply.minimum = 5
+      draw_caps(edit mine, 0.6, edit rng)
+      limits = draw_limits(mine, edit rng)
+      write_mine(mine)
+      audit_report(mine, limits, run_with(limits).stdout)
+
+      mine.parts[essential].supply.cap = packs_needed(mine.parts[essential].supply) - 1
+      write_mine(mine)
+      result = run_with(limits)
+      expect result.exit_code == 1 and result.stdout == ""
+      audit_refusal(mine, limits, result.stderr)
+    }
   })
 }

@@ -1,8 +1,9 @@
 import random { Rng }
-import ./drawn_mines { Shape, draw_limits, draw_mine, load_of }
+import ./drawn_mines { Shape, draw_caps, draw_limits, draw_mine, load_of }
 import ./every_order { Asked, draw_goals, every_outcome, meets }
 import ./forecast { Forecast, full_intervals }
 import ./hand_order { draw_hungry_mine, draw_short_limits }
+import ./order { no_limits }
 
 fn figures_of(mine: Mine, order: Order) -> Figures {
   Forecast(mine, full_intervals, order.stock()).figures()
@@ -25,6 +26,9 @@ fn audit_plan(mine: Mine, limits: Load, goals: Goals) -> Bool {
     expect meets(figures, goals) == (goals.target is none or at == points.size - 1)
     expect point.order.limits == limits
       and load_of(mine, point.order.lines.map(line => Int(line.packs))).is_within(limits)
+    for part, line in point.order.lines {
+      expect if mine.parts[part].supply.cap is some(cap) { line.packs <= cap }
+    }
   }
 
   placed = points[points.size - 1]
@@ -78,4 +82,35 @@ test "the same holds on mines that can't afford a year's supplies" {
   mine = draw_hungry_mine(shape, edit rng)
   goals = draw_any_goals(mine, Asked.all[Int(shape) % Asked.all.size], 0, edit rng)
   _ = audit_plan(mine, draw_short_limits(mine, edit rng), goals)
+}
+
+test "with caps, the order is the best one, and goals that some order meets are reached" {
+  set_time_limit(120s)
+  asked = each(Asked.all)
+  var rng = random.new(u64(Int(asked)))
+  for at in 0..48 {
+    var mine = draw_mine(Shape.all[at % Shape.all.size], rng.between(3, 6), edit rng)
+    draw_caps(edit mine, 0.6, edit rng)
+    limits = draw_limits(mine, edit rng)
+    outcomes = every_outcome(mine, limits)
+    found = make(mine, limits, Goals {}).last().figures.mine
+    expect outcomes.all(other => other.figures.mine < found + 1e-6)
+    goals = draw_goals(outcomes[rng.below(outcomes.size)].figures, asked, edit rng)
+    expect audit_plan(mine, limits, goals)
+  }
+}
+
+test "if every part has a cap, just the targets that some order reaches get amounts that are enough" {
+  set_time_limit(120s)
+  shape = each(Shape.all)
+  var rng = random.new(u64(Int(shape)))
+  for _ in 0..5 {
+    var mine = draw_mine(shape, 4, edit rng)
+    draw_caps(edit mine, 1, edit rng)
+    limits = draw_limits(mine, edit rng)
+    most = goal.rounded(try every_outcome(mine, no_limits).map(it => it.figures.mine).max())
+    _ = audit_plan(mine, limits, Goals(mine, most))
+    if most == 100 { continue }
+    expect make(mine, limits, Goals(mine, most + 0.01)) fails OutOfReach { needed: none, .. }
+  }
 }

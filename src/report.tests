@@ -55,10 +55,7 @@ test "any mine that can be read gets a report or a refusal" (seed: u64) {
   expect not text.contains("NaN") and not text.contains("inf") and not text.contains("-")
 }
 
-test "any goals get a report, a refusal, or amounts that are enough" (seed: u64) {
-  set_time_limit(120s)
-  var rng = random.new(seed)
-  var mine = odd_mine(edit rng)
+fn try_odd_goals(take mine: Mine, edit rng: Rng) {
   choices: List<Goal?> = [none, none, 0.01, 50, 99, 100]
   for edit machine in mine.machines { machine.floor = choices[rng.below(choices.size)] }
   goals = Goals(mine, choices[rng.below(choices.size)])
@@ -80,6 +77,21 @@ test "any goals get a report, a refusal, or amounts that are enough" (seed: u64)
   }
 
   expect not text.contains("NaN") and not text.contains("inf") and not text.contains("-")
+}
+
+test "any goals get a report, a refusal, or amounts that are enough" (seed: u64) {
+  set_time_limit(120s)
+  var rng = random.new(seed)
+  try_odd_goals(odd_mine(edit rng), edit rng)
+}
+
+test "so do any goals with any caps" (seed: u64) {
+  set_time_limit(120s)
+  var rng = random.new(seed)
+  var mine = odd_mine(edit rng)
+  choices: List<order.Packs?> = [none, 0, 1, 30, Int.max_value()]
+  for edit part in mine.parts { part.supply.cap = choices[rng.below(choices.size)] }
+  try_odd_goals(mine, edit rng)
 }
 
 // A truck with heavy parts, so that weight runs out before money. A few are used by the million.

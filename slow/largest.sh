@@ -1,5 +1,5 @@
 #!/bin/sh
-# Runs test/large.sh and test/large_goals.sh on 10,000 parts, which takes about five minutes. Give it
+# Runs the three test/large*.sh on 10,000 parts, which takes about six minutes. Give it
 # the built program's path.
 set -eu
 
@@ -10,3 +10,4 @@ trap 'rm -r "$folder"' EXIT
 cd "$folder"
 KINDS=100 PROGRAM=$PROGRAM sh "$scripts/large.sh"
 KINDS=100 PROGRAM=$PROGRAM sh "$scripts/large_goals.sh"
+KINDS=100 PROGRAM=$PROGRAM sh "$scripts/large_caps.sh"

@@ -47,8 +47,9 @@
 - A part with no repair_days can't have a scrap_percent below 100.
 - The subparts of an assembly that can't be repaired add to its failures, and aren't ordered for it.
 - So that the arithmetic holds, a count of pieces is at most 10^15, and a part can fail at most a
-  billion times a year. More is reported as a mistake in the files.
-- A refusal goes to standard error, lists what the minimums need, and prints no order.
+  billion times a year. More is reported as a mistake in the files, and so is a cap of 2^63 or more.
+- A refusal goes to standard error, lists what the minimums need, names each part whose minimum is over
+  its cap, and prints no order. If their total is too large to count, it says only that.
 - If the order made without goals meets every floor and there's no target, the search keeps that order.
   Only the curve is drawn afresh, and one of its points can still take the order's place.
 - The ten worst causes of downtime are shown, leaving out any that would print as 0.00%.

@@ -3,7 +3,8 @@
 Chooses the spare parts to ship to an Arctic mine for a whole year, for the most equipment
 availability within a budget and a weight allowance. It prints the order, the curve of availability
 against spending, and the likeliest causes of downtime. It can also order to
-[goals](#goals): a floor for each kind of machine, and a target for the mine.
+[goals](#goals): a floor for each kind of machine, and a target for the mine. It orders no more than
+a supplier's [cap](#caps).
 
     stet build
     tmp/main example --budget 250000 --weight 12000
@@ -35,13 +36,14 @@ Part of what that prints:
     Tire            used up    Haul truck       0.221  0.69%
     ...
 
-It exits with 1 if the plan is refused because the essential minimums don't fit, with 2 for a
-mistake in the files or the command line, with 3 if the output couldn't be written, and with 4 if the
-goals are out of reach.
+It exits with 1 if the plan is refused because the essential minimums don't fit the limits or the caps,
+with 2 for a mistake in the files or the command line, with 3 if the output couldn't be written, and
+with 4 if the goals are out of reach.
 
 ## The planners' files
 The folder holds three CSV files, as [example/](example) does. Every column below but floor_percent
-has to be there, in any order. Other columns are ignored, though no two may have the same name.
+and max_packs has to be there, in any order. Other columns are ignored, though no two may have the same
+name. So a misspelled heading for one of those two means no floors, or no caps.
 
 | File | Column | Meaning | If blank |
 |-|-|-|-|
@@ -56,11 +58,29 @@ has to be there, in any order. Other columns are ignored, though no two may have
 | | essential_minimum | Marks the part essential: the mine must start the year with this many, counting those on hand | not essential |
 | | repair_days | How long a repair at the mine takes | can't be repaired |
 | | scrap_percent | Failed pieces that are beyond repair | 0, if it can be repaired |
+| | max_packs | The part's cap: the most packs that can be ordered | no cap |
 | uses.csv | parent, part | The part is fitted in this machine or assembly | |
 | | quantity | Pieces in one parent | |
 | | failures_per_year | For each fitted piece. **For an assembly, leave out the failures of its listed subparts,** which are added on | |
 
 Assemblies can nest, and a part can be used in many places, which then share its stock.
+
+## Caps
+If a supplier can get only a few packs to the dock, or none, put that number in the part's max_packs.
+It's a whole number, 0 or more. It counts ordered packs, not pieces, and stock on hand doesn't use it up.
+Neither the order nor any point of the curve goes over a cap.
+
+The money and cargo space that a capped part can't take go where they buy the most availability. At
+250000 and 12000 kg, a cap of 6 for the example's Tire leaves the mine 94.54%, where striking out the
+extra tires by hand leaves 93.85%. So that you know which suppliers to chase, the report ends with each
+part whose packs equal its cap, 0 included, in the order of parts.csv:
+
+    TO CHECK
+    Tire is at its cap of 6.
+
+Goals are met with other parts if they can be, and are otherwise out of reach. Lifting both limits doesn't
+lift the caps. If an essential minimum needs more packs than the part's cap, the plan is refused with
+exit code 1, and the message names the part. Lower the minimum, or find more packs.
 
 ## Goals
 A **floor** is the least availability that a kind of machine must get, whatever its importance. The
@@ -133,7 +153,8 @@ The search starts from the essential minimums, adds the packs that buy the most 
 their money and weight, and then tries exchanges. If the limits can't keep every machine supplied all
 year, it also tries rationing: it picks the machines that are cheapest to keep running, and buys each
 one's supplies to run out together. So **a machine that's dear to run can get very little,** unless
-a floor, its importance or its parts' minimums say otherwise.
+a floor, its importance or its parts' minimums say otherwise. Rationing counts only the running that
+the caps allow, and the spare assemblies that have to stand in for a capped subpart.
 
 It can miss the very best order, so **a larger budget can give a dearer order that is slightly
 worse.** At 12000 kg, the example gets 96.46% for 232,470.00 from a budget of 250000, and 96.43% for
@@ -158,14 +179,14 @@ to the code that lays out the tables. They cover the runs that don't crash.
 Proved, of the order and of every point of the curve, for the budget and allowance on the command line
 and the parts that were read:
 - It never exceeds the budget or the weight allowance, and its totals are the exact sums of its packs.
-- It consists of whole packs, and never a negative number of them.
+- It consists of whole packs, never a negative number of them, and never more than a part's cap.
 - Every essential part reaches its minimum, counting the stock on hand.
 - Its figure for each machine with a floor, once rounded, is at least that floor. No point but the last
   reaches the target. The rounding itself, which the report shares, is only tested.
 
 Proved of the command:
 - Once the files are read, it exits with 1 exactly when the packs that the essential parts lack don't
-  fit. No other order that meets the minimums would fit then either.
+  fit the limits, or are over a cap. No other order that meets the minimums would fit then either.
 - A plan that fits gets its report, unless the forecast finds that a part fails too often to calculate,
   or it exits with 4. It does that only if there's a floor or a target.
 - If reading the files finds a mistake, it exits with 2. No report is printed with an exit of 1, 2 or 4.
@@ -174,7 +195,8 @@ Proved of the command:
 
 Proved of the curve: each point costs more than the one before, and has a higher availability figure.
 A point that was tried is left out only if it misses a floor, or a cheaper one has as high a figure or
-reaches the target. The report's summary and its table of the order are given the curve's last point.
+reaches the target. The report's summary, its table of the order and its list of parts at their caps are
+given the curve's last point.
 
 Proved of the stock at the mine: the search starts from the fewest packs that bring it up to each
 minimum. The search's forecast starts with each part's pieces on hand plus those ordered, and every step
@@ -211,4 +233,8 @@ chain or shared at several levels. They have up to three kinds of machine, repai
 - How good an order with goals is, against every possible order of small mines. With no limits it's the
   cheapest in at least 357 of 360, and nearly always when that one is too heavy. On 40 whose best order
   misses a floor, it's the best that meets the floors. The time that goals take was measured by hand.
+- How good an order with caps is. On 144 small mines it's the best possible, and goals that some order
+  meets are reached. On 24 that can't afford a year's supplies, it's at most 2 points below a planner's.
+- Which parts are named as being at their caps, or over them in a refusal, on 36 drawn mines and a
+  large one.
 - The causes of downtime.

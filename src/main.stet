@@ -21,6 +21,11 @@ import ./report
 // figure is at least as high. If no order is found that meets these goals within both limits,
 // there's no report and the exit code is 4. The message says what budget and weight would be
 // enough.
+//
+// The optional column max_packs in parts.csv is a part's cap: the most packs that its supplier can
+// deliver. It's a whole number, 0 or more, or blank for no cap. Stock on hand doesn't use it up. No
+// order goes over a cap, even for a goal, and the plan is refused if an essential minimum would.
+// The report ends by naming the parts that are at their caps.
 data Options {
   folder: cli.File,  // holds machines.csv, parts.csv and uses.csv
   budget: Price,     // the most that the order may cost
@@ -51,7 +56,7 @@ fn stop(exit_code: u8, message: Str) -> u8 {
 }
 
 // Whether an order is for the parts in the files, and the limits on the command line. It's then
-// within those limits and meets those minimums, since every Order keeps its own.
+// within those limits and caps and meets those minimums, since every Order keeps its own.
 spec fn is_as_asked(order: Order, mine: Mine, options: Options) -> Bool {
   order.limits == limits_of(options)
     and order.lines.size == mine.parts.size
@@ -87,7 +92,8 @@ fn main() -> u8 {
       and any report.of_plan(_, _, _) returned text { output == text.bytes }
   }
 
-  // The plan is refused exactly when the minimums don't fit, and only goals can be out of reach.
+  // The plan is refused exactly when the minimums don't fit the limits or the caps, and only goals
+  // can be out of reach.
   claim every cli.read<Options>(_, _, _, _, _) returned options {
     every read_mine(_) returned mine {
       (result == 1) == not minimums_fit(mine.parts.map(part => part.supply), limits_of(options))

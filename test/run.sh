@@ -42,9 +42,10 @@ mkdir capped
 cp "$example"/machines.csv "$example"/uses.csv capped
 sed '1s/$/,max_packs/; 1!s/$/,/; /^Tire/s/$/6/' "$example"/parts.csv > capped/parts.csv
 "$PROGRAM" capped --budget 250000 --weight 12000 > out
-grep -q '^Availability  94\.[4-9]' out
+grep -q '^Availability  94\.54%' out
 test "$(tail -1 out)" = 'Tire is at its cap of 6.'
 
 "$PROGRAM" --help > out
 grep -q floor_percent out
+grep -q max_packs out
 grep -q -e '--target PERCENT' out

@@ -1,0 +1,101 @@
+# Reviews
+
+## 2027-01-09, of 57933f4
+
+### What was tried
+- Files: a BOM, CRLF, Latin-1, quotes, ragged rows, the same rows twice, empty and cut files, a linked
+  folder and a full disk. Odd caps, prices, limits and targets, free packs, and 800 million failures a year.
+- About 8,000 drawn mines of 2 to 30 parts, many with nested and shared parts, stock, minimums and caps.
+  Runs of each mine were compared with each other, under other limits, caps, importances and goals.
+  Nothing crashed. Where the amounts from an exit of 4 were tried as limits, they were always enough.
+- The example at 294 pairs of allowance and target, with seven budgets each. The costs agreed within 5%.
+- The time taken by mines of up to 2,000 parts, and the gaps that README.md and NOTES.md name.
+
+No bug was found in the caps.
+
+### Bug 1: with a target, a larger budget can triple the order's cost
+machines.csv:
+
+    machine,count,importance
+    Crusher,1,
+    Truck,10,
+
+parts.csv:
+
+    part,pack_size,pack_price,pack_kg,on_hand,essential_minimum,repair_days,scrap_percent
+    Belt,10,363,3,,,,
+    Pump,10,1670,42,,,,
+    Pin,1,12,16,,,,
+    Liner,1,47,229,,,,
+    Spring,2,13,135,,,,
+    Switch,2,107,5,,,,
+
+uses.csv:
+
+    parent,part,quantity,failures_per_year
+    Truck,Belt,1,0.27
+    Truck,Pump,1,0.574
+    Crusher,Pin,1,0.27
+    Crusher,Liner,1,1.786
+    Truck,Spring,1,0.059
+    Crusher,Switch,1,0.119
+
+Run it with `--budget 2000 --weight 260 --target 74`.
+
+- **The right answer** costs at most 529.00. A target asks for the cheapest order that reaches it, and one
+  pack each of Belt, Pin, Liner and Switch gives 74.25% for 529.00 and 253 kg. The program prints that
+  very order with `--budget 1000`.
+- **The program** orders a pack of Pump for **1,670.00** (81.13%), with exit 0 and no warning. It does the
+  same with a budget of 1000000. With a budget of 2500, it does so at every 10 kg from 260 to 310.
+
+README.md allows that the search "may miss the very best order", but this isn't a near miss, and setting a
+target is its advice for spending less. On 601 drawn mines with a tight allowance and a target just under
+what the first budget buys, tripling the budget made the order over 20% dearer in 6, and over 5% in at
+least 15. One of 10 parts went from 2,259.00 to 4,196.00, and one of 20 from 18,694.00 to 26,855.00.
+
+### Bug 2: a mine of 100 heavily used, shared parts takes minutes
+    awk 'BEGIN {
+      print "machine,count,importance" > "machines.csv"
+      print "part,pack_size,pack_price,pack_kg,on_hand,essential_minimum,repair_days,scrap_percent" > "parts.csv"
+      print "parent,part,quantity,failures_per_year" > "uses.csv"
+      for (m = 0; m < 20; m++) print "M" m ",5," > "machines.csv"
+      for (p = 0; p < 100; p++) {
+        print "P" p ",1," 10 + p * 37 % 490 "," 1 + p * 7 % 20 ",,,," > "parts.csv"
+        for (s = 0; s < 20; s++) print "M" (p + s) % 20 ",P" p ",1," 1 + (p + s) % 10 > "uses.csv"
+      }
+    }'
+
+Run it with `--budget 16000000 --weight 700000`, which is enough for the whole year.
+
+- **The right answer** comes in seconds. README.md gives 12 s for 2,000 parts, and neither of its slow cases
+  applies: there are no assemblies, and the limits can keep every machine supplied.
+- **The program** takes **94 s**, and **151 s** with `--target 99`, on an idle machine. The reports look right.
+  A like mine of 150 parts, each in 3 of 5 kinds of machine and failing up to 40 times a year, took 89 s.
+
+### For the owner to decide
+README.md or NOTES.md names each of these gaps, and each could hurt a planner.
+
+1. **A floor that can be met is sometimes called out of reach.** That happened on 9 of 2,314 drawn mines whose
+   floors were just under those of a known order. Here's one, with its three files side by side:
+
+       machine,count,importance,floor_percent    (parts.csv, as above)    (uses.csv, as above)
+       Truck,10,,69                              Filter,10,200,5,,,,      Truck,Filter,1,19.242
+       Crusher,2,,                               Pin,1,295,17,,,,         Crusher,Pin,1,0.259
+                                                 Spring,1,21,19,,,,       Truck,Spring,1,0.16
+                                                 Liner,1,25,37,,,,        Crusher,Liner,1,0.845
+                                                 Pump,10,3648,92,,,,      Truck,Pump,1,0.748
+                                                 Belt,1,56,8,,,,          Truck,Belt,1,0.97
+
+   With `--budget 6000 --weight 240` it exits with 4, and asks for 259 kg. But 21 packs of Filter, 2 of Spring
+   and 12 of Belt give the trucks 69.57%, for 4,914.00 and 239 kg. At a budget of 5300, the program finds that
+   order if Truck's importance is 200, or if Pin and Liner are capped at 0.
+2. **A misspelled optional heading drops every cap, without a word.** Cap the example's Tire at 6 under
+   `max packs`, and at 250000 and 12000 kg it orders 12 tires and promises 96.46%. With the cap, it gets 94.54%.
+   `max_packs` followed by a no-break space is ignored too, and looks right in a spreadsheet. README.md
+   says the same of floor_percent. Should TO CHECK name the columns that were ignored?
+3. **A row that's missing from uses.csv isn't always pointed out.** TO CHECK names a part only if nothing at
+   all calls for it. Without the example's rows for the Loader's tires and the Alternator's regulator, the
+   report promises 97.61%, and has no TO CHECK.
+4. **The forecast can be far out where a scarce part is shared.** README.md's two examples with seals still
+   print 70% and 67%, where it gives the real figures as 63% and 78%. So a floor of 69 would pass for a truck that
+   gets 63%, and the report gives no warning. A cap on a shared subpart leads to just these shortages.

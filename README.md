@@ -173,40 +173,42 @@ almost nothing: a run without goals is then over at once, but working out what t
 about as long as planning with enough.
 
 ## What's proved, and what's only tested
-The proofs start from the limits and the mine as they were read, and stop where the orders are handed
-to the code that lays out the tables. They cover the runs that don't crash.
+The proofs take the files and the command line as they were read, and stop before the report is laid out
+as text. They cover the runs that don't crash. Where they speak of availability, they mean the figure
+that the program holds for an order. That this figure is right, and is rounded correctly, is only tested.
 
-Proved, of the order and of every point of the curve, for the budget and allowance on the command line
-and the parts that were read:
+Proved of the order, and of every point of the curve:
 - It never exceeds the budget or the weight allowance, and its totals are the exact sums of its packs.
 - It consists of whole packs, never a negative number of them, and never more than a part's cap.
 - Every essential part reaches its minimum, counting the stock on hand.
-- Its figure for each machine with a floor, once rounded, is at least that floor. No point but the last
-  reaches the target. The rounding itself, which the report shares, is only tested.
+- Each machine's availability, once rounded, is at least its floor.
+
+Proved of the curve:
+- Each point costs more than the one before, and has a higher availability before rounding.
+- No point but the last reaches the target.
+- The last point is the order in the report: the one behind its summary, its table of packs and its list of
+  parts at their caps.
+- The steps that weed out points drop one only if it misses a floor, or if a cheaper one is as available or
+  reaches the target. Which points they're given is only tested.
 
 Proved of the command:
-- Once the files are read, it exits with 1 exactly when the packs that the essential parts lack don't
-  fit the limits, or are over a cap. No other order that meets the minimums would fit then either.
-- A plan that fits gets its report, unless the forecast finds that a part fails too often to calculate,
-  or it exits with 4. It does that only if there's a floor or a target.
-- If reading the files finds a mistake, it exits with 2. No report is printed with an exit of 1, 2 or 4.
-- Apart from the help, standard output gets only the report, once. A plan ends with 0 only if the
-  report was written.
+- Once the files are read, it refuses the plan (exit 1) exactly when no order could meet the essential
+  minimums within the limits and the caps.
+- Otherwise it goes on to print the report, unless the goals are out of reach (exit 4) or a part fails too
+  often to calculate.
+- It exits with 4 only if there's a floor or a target. It isn't proved that they really are out of reach.
+- If it finds a mistake as it reads the files, it exits with 2.
+- No report is printed with an exit of 1, 2 or 4, and a plan ends with 0 only if its report was written.
+- Apart from the help, standard output gets only the report, once.
 
-Proved of the curve: each point costs more than the one before, and has a higher availability figure.
-A point that was tried is left out only if it misses a floor, or a cheaper one has as high a figure or
-reaches the target. The report's summary, its table of the order and its list of parts at their caps are
-given the curve's last point.
+Proved of the stock at the mine:
+- An essential minimum calls for the fewest packs that bring the stock up to it.
+- The forecast that the search values packs by is given the pieces on hand plus those ordered, at every
+  step. So is the forecast in the report's summary. The forecasts for the curve's other points, and the one
+  that tells the search when its goals are met, are only tested.
 
-Proved of the stock at the mine: the search starts from the fewest packs that bring it up to each
-minimum. The search's forecast starts with each part's pieces on hand plus those ordered, and every step
-that adds or removes packs keeps it so. The summary's two forecasts are given the pieces on hand too.
-That a forecast's figures follow from the stock that it's given is only tested.
-
-Checked on every run: that the last point meets every goal, including the target, and that the report's
-own forecast of the order gives exactly that point's figures. Also, that each budget that's tried for the
-curve is between the cost of the cheapest order and the budget that was given, and that the search's
-proposals are for the mine's parts. If not, the program would crash, and print no order.
+Checked on every run: the order meets every floor and the target, by a fresh forecast of the packs that are
+printed. If it didn't, the program would crash, and print no order.
 
 Only tested. The drawn mines have six shapes, from no assemblies to parts that are nested in a
 chain or shared at several levels. They have up to three kinds of machine, repairs, stock and minimums.
@@ -229,10 +231,13 @@ chain or shared at several levels. They have up to three kinds of machine, repai
   Others can be further out: the worst of 120 was 7 points below.
 - That goals are reached when they can be: the proofs would pass an exit of 4 for any goals. On 270 small
   mines, goals that some order meets are all reached. On those and others, the amounts that an exit of 4
-  gives are enough, and the order is no worse than one without goals that meets them.
+  gives are enough, and the order is no worse than one without goals that meets them. A wider trial missed
+  floors that could be met on 9 of 2,314 mines (see [REVIEWS.md](REVIEWS.md)).
 - How good an order with goals is, against every possible order of small mines. With no limits it's the
-  cheapest in at least 357 of 360, and nearly always when that one is too heavy. On 40 whose best order
-  misses a floor, it's the best that meets the floors. The time that goals take was measured by hand.
+  cheapest in at least 357 of 360. If the cheapest is too heavy, it's nearly always the cheapest that fits,
+  but a miss can be large: one cost three times what it had to (see [REVIEWS.md](REVIEWS.md)). On 40 mines
+  whose best order misses a floor, it's the best that meets the floors. The time that goals take was
+  measured by hand.
 - How good an order with caps is. On 144 small mines it's the best possible, and goals that some order
   meets are reached. On 24 that can't afford a year's supplies, it's at most 2 points below a planner's.
 - Which parts are named as being at their caps, or over them in a refusal, on 36 drawn mines and a

@@ -579,3 +579,28 @@ test "a drawn mine's report keeps its caps, and a cap that's a pack too low is r
     }
   })
 }
+
+// Headings.
+
+const misspelled_caps: [u8] = embed "../test/misspelled_caps.out"
+const misspelled_floors: [u8] = embed "../test/misspelled_floors.out"
+
+test "a file that lacks its column for caps or floors has its ignored headings named"
+    with scenarios {
+  (kinds, caps_heading, report) = each<(Text, Str, [u8])>(
+    (truck_and_generator, "max packs", misspelled_caps),
+    (
+      "machine,count,importance, Floor \nTruck,1,5,\nGenerator,1,,99\n",
+      "max_packs\u{a0}",
+      misspelled_floors,
+    ),
+  )
+
+  with_mine(() => {
+    header = parts_header.replace("\n", ",{caps_heading},Supplier\n")
+    write_file("mine/machines.csv", kinds)
+    write_file("mine/parts.csv", header + "Tire,1,100,10,,,,,2,North\nBrush,1,100,2,,,,,,South\n")
+    write_file("mine/uses.csv", uses_header + "Truck,Tire,1,3\nGenerator,Brush,1,1\n")
+    expect run_command("mine --budget 400 --weight 100") == printed(report)
+  })
+}

@@ -1,5 +1,5 @@
 // These tests run the real main on a simulated machine.
-import random
+import random { Rng }
 import server/scenarios { CommandResult, run_command, write_file }
 import ./audit { audit_refusal, audit_report }
 import ./drawn_mines {
@@ -602,5 +602,74 @@ test "a file that lacks its column for caps or floors has its ignored headings n
     write_file("mine/parts.csv", header + "Tire,1,100,10,,,,,2,North\nBrush,1,100,2,,,,,,South\n")
     write_file("mine/uses.csv", uses_header + "Truck,Tire,1,3\nGenerator,Brush,1,1\n")
     expect run_command("mine --budget 400 --weight 100") == printed(report)
+  })
+}
+
+fn draw_spaces(edit rng: Rng) -> Text {
+  spaces: [Str] = [" ", "\t", "\u{a0}", "\u{202f}", "\u{2007}"]
+  List.filled_by(rng.below(3), _ => spaces[rng.below(spaces.size)]).join("")
+}
+
+// Puts blank columns with these headings in a file, in this order, and spaces around every heading.
+fn with_columns(file: Str, headings: [Str], edit rng: Rng) -> Text {
+  var rows = file.lines().map(line => line.split(',').map(cell => Text(cell))), next = 0
+  for heading in headings {
+    at = rng.between(next, rows[0].size)
+    for index, edit row in rows {
+      row.insert(at, if index == 0 { heading } else { "" })
+    }
+
+    next = at + 1
+  }
+
+  for edit heading in rows[0] {
+    heading = "\"{draw_spaces(edit rng)}{heading}{draw_spaces(edit rng)}\""
+  }
+
+  rows.map(row => row.join(",")).join("\n")
+}
+
+test "whatever the headings, a report is the same but for naming those that could hide a column"
+    with scenarios {
+  set_time_limit(120s)
+  others: [Str] = [
+    "max packs",
+    "Max-Packs",
+    "max_pack",
+    "Floor %",
+    "floor\u{a0}percent",
+    "Leverandør",
+    "a, b",
+    "",
+  ]
+  var rng = random.new(each(0..4))
+  with_mine(() => {
+    for _ in 0..10 {
+      var mine = draw_mine(:tangle, 3, edit rng)
+      if rng.chance(0.3) { mine.machines[0].floor = 0.01 }
+      draw_caps(edit mine, 0.15, edit rng)
+      limits = draw_limits(mine, edit rng)
+      write_mine(mine)
+      (body, warnings) = run_with(limits).stdout.cut_text("\nTO CHECK\n")
+
+      files = files_of(mine)
+      var to_check = ""
+      for (name, file, column) in [
+        ("machines.csv", files.machines, "floor_percent"),
+        ("parts.csv", files.parts, "max_packs"),
+        ("uses.csv", files.uses, "parent"),
+      ] {
+        headings = rng.sample(others, rng.below(4))
+        write_file("mine/{name}", with_columns(file, headings, edit rng))
+        named = headings.filter(heading => heading != "").map(heading => "\"{heading}\"")
+        if not file.contains(column) and not named.is_empty() {
+          to_check.add("{name} has no column {column}. Ignored: {named.join(", ")}.\n")
+        }
+      }
+
+      to_check.add(warnings else "")
+      stdout: Text = if to_check == "" { body } else { "{body}\nTO CHECK\n{to_check}" }
+      expect run_with(limits) == CommandResult { stdout }
+    }
   })
 }

@@ -1,8 +1,7 @@
 # Notes
 
 ## Open questions about the spec
-- What if an essential part's minimum needs more packs than its cap? The ticket doesn't say. Neither the
-  cap nor the minimum may be broken, so the plan is refused (exit 1), and the message names the part.
+None.
 
 ## Rules that must always hold
 1. The order and every point of the curve never cost more than the budget, or weigh more than the
@@ -32,7 +31,8 @@
 13. If the order made without goals meets them all, the run succeeds. With floors alone its
     availability is no lower, and with a target its cost is no higher.
 14. Without goals, nothing that goals need changes a report or a refusal. Without caps, nothing that
-    caps need does.
+    caps need does. The line of rule 15 is the one exception.
+15. If a file lacks its column for floors or caps, a report names every heading that was ignored there.
 
 ## Other rules that a user would notice
 - Money may be left unspent: packs that add less than a second of running time a year aren't ordered,
@@ -42,6 +42,8 @@
 - With over 500 parts, or over 500 rows of uses.csv that fit a part in a machine, the search looks less
   often: from 4,000 on, up to 48 days apart. The printed figures, and whether a goal is met, still
   use every look.
+- A file whose only ignored headings are blank gets no line in TO CHECK. Empty headings may repeat, but
+  two that are the very same run of spaces are refused, like any two with the same name.
 - Names match whatever their case. A machine and a part can't share a name.
 - A part can be listed only once in each parent, and can't contain itself.
 - A part with no repair_days can't have a scrap_percent below 100.

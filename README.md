@@ -42,8 +42,19 @@ with 4 if the goals are out of reach.
 
 ## The planners' files
 The folder holds three CSV files, as [example/](example) does. Every column below but floor_percent
-and max_packs has to be there, in any order. Other columns are ignored, though no two may have the same
-name. So a misspelled heading for one of those two means no floors, or no caps.
+and max_packs has to be there, in any order. A heading's case doesn't count, and nor do spaces around it,
+no-break ones included. Other columns are ignored, though no two may have the same name.
+
+The program doesn't guess what a heading means, so a misspelled one for floors or caps means no floors, or
+no caps. But if machines.csv lacks floor_percent, or parts.csv lacks max_packs, and that file has ignored
+columns, TO CHECK begins by naming them, machines.csv first:
+
+    parts.csv has no column max_packs. Ignored: "max packs", "Supplier".
+
+Headings are quoted as written, in the file's order, and blank ones are left out. **That's only a warning,
+and only in a report.** The order is still made without those floors or caps, and an exit of 1 or 4 names
+no headings. Nor are any named for a file that has its column, even if all its cells are blank. So to be rid
+of the line, add the column and leave it blank.
 
 | File | Column | Meaning | If blank |
 |-|-|-|-|
@@ -213,6 +224,7 @@ printed. If it didn't, the program would crash, and print no order.
 Only tested. The drawn mines have six shapes, from no assemblies to parts that are nested in a
 chain or shared at several levels. They have up to three kinds of machine, repairs, stock and minimums.
 - Reading the files and the command line, and which mistakes are found in them.
+- Which ignored headings are named, on 40 drawn mines with drawn headings.
 - That the program doesn't crash, and gives the same report each time.
 - The printed text. For 90 drawn mines, the order's cells, the totals and the availabilities are worked
   out afresh from the printed packs. Refusals are tried a cent and a gram short of the minimums.

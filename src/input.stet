@@ -3,7 +3,7 @@ import csv
 import graph
 import unicode
 import ./goal { Goal }
-import ./mine { Fitting, Machine, Mine, Part }
+import ./mine { Fitting, Machine, Mine, MissingColumn, Part }
 import ./order { Load, Packs, Price, Supply, Weight }
 
 pub table Sheet | file_name: Str {
@@ -52,15 +52,38 @@ UseRow is csv.Csv
 // What's wrong with a row whose cells are each valid.
 data RowError { message: Text }
 
-fn for_each_row<Row: csv.Csv + Owned>(sheet: Sheet, text: Str, handle: fn(Row) fails RowError) {
+fn column_name(heading: Str) -> Text { unicode.trim(heading).lower_ascii() }
+
+// Returns the optional columns that these headings lack, and fails if they lack any other.
+fn missing_columns(sheet: Sheet, headings: [Text], columns: [Text]) -> List<MissingColumn> {
+  ignored = headings
+    .map(heading => Text(unicode.trim(heading)))
+    .filter(heading => not heading.is_empty() and not columns.has(column_name(heading)))
+
+  var missing = List<MissingColumn>()
+  for column in columns {
+    if headings.any(heading => column_name(heading) == column) { continue }
+    if not optional_columns.has(column) {
+      fail InputError { sheet, message: "there's no column called {column}" }
+    }
+
+    missing.push(MissingColumn { file_name: sheet.file_name, column, ignored })
+  }
+
+  missing
+}
+
+// Returns the optional columns that the file lacks.
+fn for_each_row<Row: csv.Csv + Owned>(
+  sheet: Sheet,
+  text: Str,
+  handle: fn(Row) fails RowError,
+) -> List<MissingColumn> {
   {
     var reader = csv.named_reader(text, ',')
-    reader.rename_columns(name => name.trim().lower_ascii())
-    for column in csv.column_names<Row>() {
-      if not reader.names.has(column) and not optional_columns.has(column) {
-        fail InputError { sheet, message: "there's no column called {column}" }
-      }
-    }
+    headings = copy reader.names
+    reader.rename_columns(column_name)
+    missing = missing_columns(sheet, headings, csv.column_names<Row>())
 
     while reader.next() {
       if reader.row.all(cell => cell.is_blank()) { continue }
@@ -73,6 +96,8 @@ fn for_each_row<Row: csv.Csv + Owned>(sheet: Sheet, text: Str, handle: fn(Row) f
         fail InputError { sheet, message: "line {reader.line}: {e.message}" }
       }
     }
+
+    missing
   } catch e {
     match e {
       InputError(error) => fail error
@@ -174,12 +199,17 @@ fn sort_bottom_up(parts: [Part]) -> List<Size> {
 
 pub fn parse(machines: Str, parts: Str, uses: Str) -> Mine {
   var draft = Draft {}
-  for_each_row<MachineRow>(:machines, machines, row => draft.add_machine(row))
+  var missing = for_each_row<MachineRow>(:machines, machines, row => draft.add_machine(row))
   if draft.machines.is_empty() {
     fail InputError { sheet: :machines, message: "no machine is listed" }
   }
 
-  for_each_row<PartRow>(:parts, parts, row => draft.add_part(row))
-  for_each_row<UseRow>(:uses, uses, row => draft.add_use(row))
-  Mine { machines: draft.machines, parts: draft.parts, bottom_up: sort_bottom_up(draft.parts) }
+  missing += for_each_row<PartRow>(:parts, parts, row => draft.add_part(row))
+  missing += for_each_row<UseRow>(:uses, uses, row => draft.add_use(row))
+  Mine {
+    machines: draft.machines,
+    parts: draft.parts,
+    bottom_up: sort_bottom_up(draft.parts),
+    missing_columns: missing,
+  }
 }

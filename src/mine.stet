@@ -27,8 +27,13 @@ pub data Part {
   subparts: List<Fitting> = [],
 }
 
+// An optional column that a file lacks, and the headings that were ignored there. One of them may
+// have been meant for it.
+pub data MissingColumn { file_name: Text, column: Text, ignored: List<Text> }
+
 pub data Mine {
   machines: List<Machine>,
   parts: List<Part>,
   bottom_up: List<Size>,  // every part, with each subpart before the assemblies that contain it
+  missing_columns: List<MissingColumn> = [],
 }

@@ -123,6 +123,11 @@ fn cause_table(mine: Mine, planned: Forecast) -> Text {
 
 fn warnings(mine: Mine, order: Order, planned: Forecast) -> List<Text> {
   var lines = List<Text>()
+  for missing in mine.missing_columns {
+    if missing.ignored.is_empty() { continue }
+    headings = missing.ignored.map(heading => "\"{heading}\"").join(", ")
+    lines.push("{missing.file_name} has no column {missing.column}. Ignored: {headings}.")
+  }
 
   // These may be meant, but they're also what a row that's missing from uses.csv looks like.
   for machine in mine.machines {

@@ -422,6 +422,35 @@ test "a drawn mine's report meets its goals by its own figures, which add up" wi
   })
 }
 
+// Causes.
+
+const stopped_mill: [u8] = embed "../test/stopped_mill.out"
+
+test "a part that runs out after its machine has stopped for good gets no blame" with scenarios {
+  with_mine(() => {
+    expect printed(stopped_mill) == run_on(
+      machines_header + "Mill,1,\n",
+      "Liner,1,5000,600,3,,,\nBall,100,200,500,8000,,,\n",
+      "Mill,Liner,60,1\nMill,Ball,20000,1\n",
+      "--budget 0 --weight 0",
+    )
+  })
+}
+
+const late_filters: [u8] = embed "../test/late_filters.out"
+
+test "a part that runs out late is blamed only for the machines that were still running"
+    with scenarios {
+  with_mine(() => {
+    expect printed(late_filters) == run_on(
+      machines_header + "Truck,3,\nPump,1,2\n",
+      "Filter,10,200,5,30,,,\nBelt,1,100,5,,,,\nSeal,1,100,1,1,,,\n",
+      "Truck,Filter,1,20\nTruck,Belt,1,1\nPump,Seal,1,1\n",
+      "--budget 0 --weight 0",
+    )
+  })
+}
+
 // Caps.
 
 // Runs the command with parts that have a column of caps.

@@ -22,9 +22,9 @@ AVAILABILITY AGAINST SPENDING
 
 LIKELIEST CAUSES OF DOWNTIME
 Part    Why      Mostly holds up  Short    Lost
-Valve   used up  Truck            1.245  16.08%
-Hose    used up  Truck            1.000  14.25%
-Lamp    used up  Truck            1.000  14.25%
-Filter  used up  Truck            0.381   4.26%
-Fuse    used up  Truck            0.200   2.85%
-Belt    used up  Truck            0.182   2.32%
+Hose    used up  Truck            1.000  15.34%
+Lamp    used up  Truck            1.000  15.34%
+Valve   used up  Truck            1.245  15.08%
+Filter  used up  Truck            0.381   3.12%
+Fuse    used up  Truck            0.200   3.07%
+Belt    used up  Truck            0.182   2.05%

@@ -18,5 +18,5 @@ AVAILABILITY AGAINST SPENDING
 
 LIKELIEST CAUSES OF DOWNTIME
 Part  Why      Mostly holds up  Short    Lost
-Belt  used up  Truck            1.000  55.83%
-Hose  used up  Truck            0.037   1.75%
+Belt  used up  Truck            1.000  56.19%
+Hose  used up  Truck            0.037   1.39%

@@ -22,6 +22,6 @@ AVAILABILITY AGAINST SPENDING
 
 LIKELIEST CAUSES OF DOWNTIME
 Part  Why      Mostly holds up  Short    Lost
-Hose  used up  Truck            0.500  36.69%
-Belt  used up  Truck            0.004   0.27%
-Lamp  used up  Truck            0.000   0.03%
+Hose  used up  Truck            0.500  36.74%
+Belt  used up  Truck            0.004   0.22%
+Lamp  used up  Truck            0.000   0.02%

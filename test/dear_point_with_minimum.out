@@ -22,7 +22,7 @@ AVAILABILITY AGAINST SPENDING
 
 LIKELIEST CAUSES OF DOWNTIME
 Part    Why      Mostly holds up  Short   Lost
-Lamp    used up  Truck            0.400  9.06%
-Belt    used up  Truck            0.162  3.34%
-Hose    used up  Truck            0.016  0.33%
-Filter  used up  Truck            0.016  0.33%
+Lamp    used up  Truck            0.400  9.19%
+Belt    used up  Truck            0.162  3.23%
+Hose    used up  Truck            0.016  0.32%
+Filter  used up  Truck            0.016  0.32%

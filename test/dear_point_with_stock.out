@@ -23,7 +23,7 @@ AVAILABILITY AGAINST SPENDING
 
 LIKELIEST CAUSES OF DOWNTIME
 Part    Why      Mostly holds up  Short   Lost
-Hose    used up  Truck            0.100  9.11%
-Belt    used up  Truck            0.014  1.18%
-Lamp    used up  Truck            0.014  1.18%
-Filter  used up  Truck            0.014  1.18%
+Hose    used up  Truck            0.100  9.19%
+Belt    used up  Truck            0.014  1.15%
+Lamp    used up  Truck            0.014  1.15%
+Filter  used up  Truck            0.014  1.15%

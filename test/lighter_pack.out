@@ -18,5 +18,5 @@ AVAILABILITY AGAINST SPENDING
 
 LIKELIEST CAUSES OF DOWNTIME
 Part  Why      Mostly holds up  Short    Lost
-Belt  used up  Truck            0.432  23.27%
-Hose  used up  Truck            0.250  17.21%
+Belt  used up  Truck            0.432  22.26%
+Hose  used up  Truck            0.250  18.22%

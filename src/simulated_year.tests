@@ -53,17 +53,17 @@ fn start_repairs(mine: Mine, edit calls: List<List<Call>>, edit rng: Rng) {
   }
 }
 
+// Days for which a machine waits for a part.
+data Span { part: Size, from: F64, to: F64 }
+
 data Waits {
-  spans: List<List<(F64, F64)>>,  // for which each machine waits
+  spans: List<List<Span>>,  // for each machine, by part and then by day
   days: List<F64>,  // that all the calls for each part wait, whether of machines or of repairs
 }
 
 // Serves the calls in turn.
 fn serve(mine: Mine, stock: [Int], units: Size, take calls: List<List<Call>>) -> Waits {
-  var waits = Waits {
-    spans: List.filled(units, List<(F64, F64)>()),
-    days: mine.parts.map(_ => 0.0),
-  }
+  var waits = Waits { spans: List.filled(units, List<Span>()), days: mine.parts.map(_ => 0.0) }
 
   for part in mine.bottom_up {
     own = copy calls[part]
@@ -75,7 +75,7 @@ fn serve(mine: Mine, stock: [Int], units: Size, take calls: List<List<Call>>) ->
       if call.repair_of is some((assembly, index)) {
         calls[assembly][index].back_on = served
       } else {
-        waits.spans[call.unit].push((call.day, min(served, 365)))
+        waits.spans[call.unit].push(Span { part, from: call.day, to: min(served, 365) })
       }
     }
   }
@@ -83,24 +83,37 @@ fn serve(mine: Mine, stock: [Int], units: Size, take calls: List<List<Call>>) ->
   waits
 }
 
-fn days_covered(spans: [(F64, F64)]) -> F64 {
-  var total = 0.0, reached = 0.0
-  for (from, to) in spans.sorted_by(span => span.0) {
-    total += max(0, to - max(from, reached))
-    reached = max(reached, to)
+// A machine's days of downtime, by part. They belong to the part that stopped it, for as long as
+// that part is missing, and then to the one that has been missing longest.
+fn days_lost(spans: [Span], part_count: Size) -> List<F64> {
+  var unbroken = List<Span>()
+  for span in spans {
+    if edit unbroken.last() is some(last) and last.part == span.part and last.to >= span.from {
+      last.to = max(last.to, span.to)
+    } else {
+      unbroken.push(span)
+    }
   }
 
-  total
+  var days = List.filled(part_count, 0.0), reached = 0.0
+  for span in unbroken.sorted_by(span => span.from) {
+    days[span.part] += max(0, span.to - max(span.from, reached))
+    reached = max(reached, span.to)
+  }
+
+  days
 }
 
 // Averages over many years.
 pub data Simulated {
   availabilities: List<F64>,  // of each kind of machine
   shortages: List<F64>,       // of each part, on an average day
+  // For each kind of machine, the share of the year that it loses to each part that's fitted in it.
+  lost: List<List<F64>>,
 }
 
 pub fn simulate_years(mine: Mine, stock: [Int], years: Int) -> Simulated {
-  var rng = random.new(1), availabilities = List.filled(mine.machines.size, 1.0)
+  var rng = random.new(1), lost = List.filled(mine.machines.size, mine.parts.map(_ => 0.0))
   var shortages = List.filled(mine.parts.size, 0.0)
   var kinds = List<Size>()
   for kind, machine in mine.machines { kinds.grow_by(machine.count, kind) }
@@ -117,9 +130,11 @@ pub fn simulate_years(mine: Mine, stock: [Int], years: Int) -> Simulated {
     for part, days in waits.days { shortages[part] += days / F64(365 * years) }
     for unit, spans in waits.spans {
       count = mine.machines[kinds[unit]].count
-      availabilities[kinds[unit]] -= days_covered(spans) / F64(365 * years * count)
+      for part, days in days_lost(spans, mine.parts.size) {
+        lost[kinds[unit]][part] += days / F64(365 * years * count)
+      }
     }
   }
 
-  Simulated { availabilities, shortages }
+  Simulated { availabilities: lost.map(shares => 1 - shares.sum()), shortages, lost }
 }

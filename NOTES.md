@@ -33,6 +33,9 @@ None.
 14. Without goals, nothing that goals need changes a report or a refusal. Without caps, nothing that
     caps need does. The line of rule 15 is the one exception.
 15. If a file lacks its column for floors or caps, a report names every heading that was ignored there.
+16. A machine's downtime belongs to the part that stopped it, for as long as that part is missing, and
+    a repair's wait to the subpart. Where parts are repaired, an approximation will do. The causes add up
+    to all that's lost.
 
 ## Other rules that a user would notice
 - Money may be left unspent: packs that add less than a second of running time a year aren't ordered,
@@ -54,7 +57,10 @@ None.
   its cap, and prints no order. If their total is too large to count, it says only that.
 - If the order made without goals meets every floor and there's no target, the search keeps that order.
   Only the curve is drawn afresh, and one of its points can still take the order's place.
-- The ten worst causes of downtime are shown, leaving out any that would print as 0.00%.
+- The ten worst causes of downtime are shown, leaving out any that would print as 0.00%. They're ranked
+  before rounding, so two that print alike needn't be a tie.
+- When the part that stopped a machine comes back, the downtime passes to the one that has been missing
+  longest.
 - TO CHECK names machines that have no parts, and non-essential parts that no failure calls for, in
   case uses.csv lacks a row. It ends with each part whose packs equal its cap, in the order of parts.csv,
   even if the cap is 0 or no more of the part would have been bought.

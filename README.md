@@ -140,7 +140,14 @@ and with a target its cost is no higher.
   that the search found, the best such point (the cheapest, in a tie) is the order instead. So is a cheaper
   point that reaches the target.
 - **Short** is the part's expected shortage, in pieces missing on an average day, and **Lost** is the
-  availability that the cause costs. A repair's wait for a subpart is blamed on the subpart.
+  downtime that belongs to the cause. A machine's downtime belongs to the part that stopped it, for as
+  long as that part is missing, so a part that runs short while the machine already stands gets none of
+  that time. Curing the top cause may therefore gain less than its Lost, if another is close behind. A
+  repair's wait for a subpart is blamed on the subpart. All the causes add up to all that's lost, and
+  ties follow the order of parts.csv.
+- **Where parts are repaired, Lost is an approximation.** A shortage is taken to end at the same rate
+  however long it has lasted. An assembly's share is divided between scrap, the workshop and its subparts
+  by where its missing pieces are, and among its subparts by whose queues grew as that share rose.
 
 ## How it works
 A failed piece is swapped for a spare, and then scrapped or repaired. Nothing replaces scrap until
@@ -254,4 +261,8 @@ chain or shared at several levels. They have up to three kinds of machine, repai
   meets are reached. On 24 that can't afford a year's supplies, it's at most 2 points below a planner's.
 - Which parts are named as being at their caps, or over them in a refusal, on 36 drawn mines and a
   large one.
-- The causes of downtime.
+- The causes of downtime. On drawn mines with no assemblies, each part's Lost is compared with a
+  simulation. It's within 0.7 points on 45 mines with no repairs, which is the simulation's own noise, and
+  within 5 points on 45 with repairs, where the average gap is under 1. On 30 mines, putting the parts inside an assembly that's repaired at
+  once moves a part's Lost by under 10 points. Slower repairs that wait on several subparts can be
+  further out.

@@ -79,9 +79,10 @@ fn draw_stock(mine: Mine, edit rng: Rng) -> List<Int> {
 test "each part loses what it does in a simulation, where it's known which stopped the machine" {
   set_time_limit(120s)
 
-  // Chance alone moves the simulation by up to about 0.005.
-  (has_repairs, slack) = each((false, 0.007), (true, 0.04))
-  var rng = random.new(each(0..3))
+  // Chance alone moves the simulation by up to about 0.005. With repairs, the approximation adds
+  // more if several parts are nearly always short, since a long shortage really ends more slowly.
+  (has_repairs, slack) = each((false, 0.007), (true, 0.05))
+  var rng = random.new(each(0..3)), gaps = List<F64>()
   for _ in 0..15 {
     mine = draw_busy_mine(has_repairs, edit rng)
     stock = draw_stock(mine, edit rng)
@@ -91,8 +92,10 @@ test "each part loses what it does in a simulation, where it's known which stopp
       for part, share in shares { simulated[part] += weights[kind] * share }
     }
 
-    expect widest_gap(lost_by_part(mine, stock), simulated) < slack
+    gaps.push(widest_gap(lost_by_part(mine, stock), simulated))
   }
+
+  expect gaps.all(gap => gap < slack) and gaps.sum() / F64(gaps.size) < 0.01
 }
 
 test "of supplies that run out within days of each other, the first gets all the blame" {

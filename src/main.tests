@@ -702,3 +702,20 @@ test "whatever the headings, a report is the same but for naming those that coul
     }
   })
 }
+
+// Goals with tight allowances.
+
+const light_floor: [u8] = embed "../test/light_floor.out"
+
+test "a floor is met by a dearer order, when only that one is light enough" with scenarios {
+  with_mine(() => {
+    expect printed(light_floor) == run_on(
+      floors_header + "Truck,10,,69.5\nCrusher,2,,\n",
+      "Filter,10,200,5,,,,\nPin,1,295,17,,,,\nSpring,1,21,19,,,,\nLiner,1,25,37,,,,\n"
+        + "Pump,10,3648,92,,,,\nBelt,1,56,8,,,,\n",
+      "Truck,Filter,1,19.242\nCrusher,Pin,1,0.259\nTruck,Spring,1,0.16\nCrusher,Liner,1,0.845\n"
+        + "Truck,Pump,1,0.748\nTruck,Belt,1,0.97\n",
+      "--budget 6000 --weight 240",
+    )
+  })
+}

@@ -2,8 +2,10 @@ import random { Rng }
 import ./drawn_mines { Shape, draw_caps, draw_limits, draw_mine, load_of }
 import ./every_order { Asked, draw_goals, every_outcome, meets }
 import ./forecast { Forecast, full_intervals }
+import ./goal { Goal }
 import ./hand_order { draw_hungry_mine, draw_short_limits }
 import ./order { no_limits }
+import ./samples { example_mine, mine_of, with_caps }
 
 fn figures_of(mine: Mine, order: Order) -> Figures {
   Forecast(mine, full_intervals, order.stock()).figures()
@@ -113,4 +115,34 @@ test "if every part has a cap, just the targets that some order reaches get amou
     if most == 100 { continue }
     expect make(mine, limits, Goals(mine, most + 0.01)) fails OutOfReach { needed: none, .. }
   }
+}
+
+fn example_with_floor(name: Str, floor: Goal) -> Mine {
+  var mine = example_mine()
+  edit machine = mine.machines.first_where(kind => kind.name == name) else panic("it's listed")
+  machine.floor = floor
+  mine
+}
+
+test "the example reaches a target that's below what its floor alone gives" {
+  set_time_limit(120s)
+  mine = example_with_floor("Haul truck", 98.9)
+  order = make(mine, Load { price: 300_000, weight: 16_500 }, Goals(mine, 93.04)).order()
+  expect order.total.price <= 298_760
+}
+
+test "amounts are given for a goal that's just within what a capped assembly allows" {
+  uncapped = mine_of(
+    ["Truck,1,"],
+    ["Engine,1,20000,500,,,1,5", "Pump,1,1000,20,,,7,0", "Seal,1,10,1,,,,"],
+    ["Truck,Engine,1,0.1", "Engine,Pump,1,0.2", "Pump,Seal,2,10"],
+  )
+
+  mine = with_caps(uncapped, [("Engine", 0)])
+  _ = make(mine, Load { price: 3000, weight: 10_000 }, Goals(mine, 60)) catch OutOfReach(missed) {
+    expect missed.needed is some(needed) and needed.price <= 4180
+    return
+  }
+
+  panic("the budget is too low")
 }

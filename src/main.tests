@@ -719,3 +719,36 @@ test "a floor is met by a dearer order, when only that one is light enough" with
     )
   })
 }
+
+const small_packs: [u8] = embed "../test/small_packs.out"
+
+test "three cheap packs that just fit are preferred to a dear, light one" with scenarios {
+  with_mine(() => {
+    expect printed(small_packs) == run_on(
+      floors_header + "Truck,2,,44\n",
+      "Belt,1,60,3,,,,\nPump,2,613,45,,,,\nPin,1,43,102,,,,\nLiner,1,19,44,,,,\n",
+      "Truck,Belt,1,0.11\nTruck,Pump,1,1.48\nTruck,Pin,1,0.52\nTruck,Liner,1,1.02\n",
+      "--budget 1000 --weight 180 --target 44",
+    )
+  })
+}
+
+test "a larger budget doesn't make a target dearer" with scenarios {
+  budget = each(400, 529, 1000, 2000, 1_000_000)
+  with_mine(() => {
+    result = run_on(
+      machines_header + "Crusher,1,\nTruck,10,\n",
+      "Belt,10,363,3,,,,\nPump,10,1670,42,,,,\nPin,1,12,16,,,,\nLiner,1,47,229,,,,\n"
+        + "Spring,2,13,135,,,,\nSwitch,2,107,5,,,,\n",
+      "Truck,Belt,1,0.27\nTruck,Pump,1,0.574\nCrusher,Pin,1,0.27\nCrusher,Liner,1,1.786\n"
+        + "Truck,Spring,1,0.059\nCrusher,Switch,1,0.119\n",
+      "--budget {budget} --weight 260 --target 74",
+    )
+
+    if budget < 529 {
+      expect result.exit_code == 4 and result.stdout == "" and result.stderr.contains("423.00")
+    } else {
+      expect result.exit_code == 0 and result.stdout.contains("Cost          529.00 of")
+    }
+  })
+}

@@ -146,3 +146,10 @@ test "amounts are given for a goal that's just within what a capped assembly all
 
   panic("the budget is too low")
 }
+
+test "the example gets as much from its floor alone as a target can find" {
+  set_time_limit(120s)
+  mine = example_with_floor("Loader", 98.6)
+  placed = make(mine, Load { price: 330_000, weight: 14_500 }, Goals(mine, none)).last()
+  expect placed.figures.mine >= 0.945
+}

@@ -83,6 +83,27 @@ pub fn draw_mine(shape: Shape, part_count: Size, edit rng: Rng) -> Mine {
   Mine { machines, parts, bottom_up: top_down.reversed() }
 }
 
+// From `low` up to `high`, with each order of magnitude as likely as the next.
+fn draw_spread(low: F64, high: F64, edit rng: Rng) -> F64 { low * (high / low).pow(rng.float()) }
+
+// Its packs differ widely in price and in weight, so the best value isn't always the best buy.
+pub fn draw_uneven_mine(shape: Shape, part_count: Size, edit rng: Rng) -> Mine {
+  var mine = draw_mine(shape, part_count, edit rng)
+  for edit part in mine.parts {
+    part.supply.pack = Load {
+      price: Money(draw_spread(10, 2000, edit rng).to_int_clamped(10, 2000)),
+      weight: Kilograms(draw_spread(15, 200, edit rng).to_int_clamped(15, 200)),
+    }
+  }
+
+  for edit machine in mine.machines {
+    machine.count = rng.between(1, 10)
+    for edit fitting in machine.parts { fitting.failures_per_year = draw_spread(0.05, 2, edit rng) }
+  }
+
+  mine
+}
+
 // The packs that a part lacks, found by counting up.
 pub fn packs_needed(supply: Supply) -> Int {
   var packs = 0

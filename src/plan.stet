@@ -3,7 +3,7 @@
 import ./cheapest
 import ./curve { Curve, Point, keeps_goals }
 import ./demand { TooManyFailures }
-import ./goal { Figures, Goals }
+import ./goal { Figures, Goal, Goals, reaches }
 import ./mine { Mine }
 import ./order { Load, Order, Refusal, has_same_terms, minimums_fit }
 import ./search
@@ -109,5 +109,25 @@ pub fn make(mine: Mine, limits: Load, goals: Goals) -> Curve
     above_floors(mine, goals, plain)
   } else {
     to_target(mine, goals, plain)
+  }
+}
+
+// If the floors alone lead to some availability, a target no higher is met, and costs no more.
+pub proof fn target_is_no_worse_than_floors_alone(
+  mine: Mine,
+  limits: Load,
+  floors: Goals,
+  target: Goal,
+) {
+  require floors.has_floors() and floors.target is none and make(mine, limits, floors) succeeds
+
+  spec alone = make(mine, limits, floors).last()
+
+  require reaches(alone.figures, target)
+
+  spec both = Goals { ..floors, target }
+  claim not make(mine, limits, both) fails OutOfReach { .. }
+  claim if make(mine, limits, both) succeeds {
+    make(mine, limits, both).order().total.price <= alone.order.total.price
   }
 }

@@ -4,7 +4,7 @@ import ./every_order { Asked, draw_goals, every_outcome, meets }
 import ./forecast { Forecast, full_intervals }
 import ./goal { Goal }
 import ./hand_order { draw_hungry_mine, draw_short_limits }
-import ./order { no_limits }
+import ./order { Supply, no_limits }
 import ./samples { example_mine, mine_of, with_caps }
 
 fn figures_of(mine: Mine, order: Order) -> Figures {
@@ -152,4 +152,30 @@ test "the example gets as much from its floor alone as a target can find" {
   mine = example_with_floor("Loader", 98.6)
   placed = make(mine, Load { price: 330_000, weight: 14_500 }, Goals(mine, none)).last()
   expect placed.figures.mine >= 0.945
+}
+
+// A chain of assemblies with short repairs, and none of the outermost to be had. A subpart's stock
+// can then move the forecast either way.
+fn draw_capped_chain(edit rng: Rng) -> Mine {
+  var mine = draw_mine(:chain, rng.between(3, 4), edit rng)
+  for edit part in mine.parts {
+    part.repair_days /= 8
+    part.scrapped_share = if part.subparts.is_empty() { 1 } else { part.scrapped_share / 10 }
+    part.supply = Supply { ..part.supply, on_hand: 0, minimum: 0 }
+  }
+
+  for edit fitting in mine.parts[mine.bottom_up[1]].subparts { fitting.failures_per_year *= 40 }
+  mine.parts[mine.bottom_up[mine.parts.size - 1]].supply.cap = 0
+  mine
+}
+
+test "if the order without goals or limits meets the goals, an exit of 4 gives amounts" {
+  set_time_limit(120s)
+  asked = each(Asked.all)
+  var rng = random.new(u64(Int(asked)))
+  for _ in 0..10 {
+    mine = draw_capped_chain(edit rng)
+    goals = draw_goals(make(mine, no_limits, Goals {}).last().figures, asked, edit rng)
+    _ = audit_plan(mine, Load { price: 0, weight: 0 }, goals)
+  }
 }

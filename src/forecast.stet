@@ -274,9 +274,12 @@ pub fn Forecast.gain_from(edit self, part: Size, stock: Int, stakes: Stakes) -> 
 // Adding in this many subparts' shortages takes about as long as the odds of one.
 const waits_per_cover = 50
 
-// Roughly the work of calling gain_from for every part, counted in Covers.
-pub fn Forecast.effort_to_try_all(self) -> Int {
-  covers =
-    @affected.sum(parts => parts.sum(part => 1 + @demand.parts[part].waits.size / waits_per_cover))
+// Roughly the work of calling gain_from or set_stock for a part, counted in Covers.
+pub fn Forecast.effort_to_try(self, part: Size) -> Int {
+  covers = @affected[part].sum(changed => 1 + @demand.parts[changed].waits.size / waits_per_cover)
   covers * @demand.checkpoints.size
+}
+
+pub fn Forecast.effort_to_try_all(self) -> Int {
+  List.filled_by(@stock.size, part => @effort_to_try(part)).sum()
 }

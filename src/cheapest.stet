@@ -1,5 +1,5 @@
 // Looks for the cheapest order that meets some goals, by filling up to them several times over,
-// and then trying exchanges on the best.
+// and then trying exchanges and the seesaw on the best.
 import ./basket { Basket, Surplus, Tariff, least_gain }
 import ./demand { Demand }
 import ./forecast { Stakes, full_intervals }
@@ -8,6 +8,7 @@ import ./mine { Mine }
 import ./order { Kilograms, Load, Money, Order, Price, Weight, has_same_terms, no_limits }
 import ./rationing { Rationing }
 import ./search { Turns }
+import ./seesaw
 
 const by_price = Tariff { per_price: 1, per_kilogram: 0 }
 
@@ -109,6 +110,15 @@ fn unlimited_basket(mine: Mine, goals: Goals, order: Order) -> Basket {
   basket
 }
 
+// The cheapest order that the seesaw finds from `start`, whatever the budget.
+fn seesawed(mine: Mine, goals: Goals, start: Order, allowance: Weight) -> Candidate? {
+  limits = Load { ..no_limits, weight: allowance }
+  order = try seesaw.best_order(mine, goals, :cheapest, limits, start)
+  var basket = unlimited_basket(mine, goals, order)
+  basket.remove_needless(basket.forecast.present_stakes())
+  Candidate(basket, allowance)
+}
+
 // The share of the year to buy for: the goal, and this `margin` of the rest.
 fn aim_for(goal: Goal?, margin: F64) -> F64 {
   share = F64(goal else return 0) / 100
@@ -153,6 +163,7 @@ pub fn without_limits(mine: Mine, goals: Goals, essentials: Order) -> Order? {
   }
 
   best.improve_by_exchanges(by_price)
+  best.keep_better(seesawed(mine, goals, best.basket.order, no_limits.weight))
   best.basket.order
 }
 
@@ -199,9 +210,10 @@ pub fn within_limits(
 
   for other in seeds[1..] { best.keep_better(other) }
 
-  // The lifted order has had its exchanges already.
+  // The lifted order has had its exchanges and its seesaw already.
   if best.overweight() > 0 or best.basket.order.lines != lifted?.lines {
     best.improve_by_exchanges(tariff)
+    best.keep_better(seesawed(mine, goals, best.basket.order, limits.weight))
   }
 
   essentials.with_packs_of(best.basket.order)

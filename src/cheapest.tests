@@ -39,7 +39,7 @@ test "none is found if the cost is too large to count" {
   expect packs_for(mine, 80) == [1] and packs_for(mine, 95) is none
 }
 
-test "on small mines of every shape, the order is the cheapest one or close to it" {
+test "on small mines of every shape, the order is the cheapest one" {
   set_time_limit(120s)
   asked = each(Asked.all)
   var rng = random.new(u64(Int(asked))), excesses = List<F64>()
@@ -55,7 +55,7 @@ test "on small mines of every shape, the order is the cheapest one or close to i
     if least < order.total.price { excesses.push(F64(order.total.price) / F64(least) - 1) }
   }
 
-  expect excesses.size <= 1
+  expect excesses.is_empty()
 }
 
 fn cheapest_within(mine: Mine, goals: Goals, limits: Load) -> Order? {
@@ -80,7 +80,7 @@ test "a dearer pack is taken if the cheapest is too heavy" {
   expect cheapest_within(mine, Goals(mine, 40), limits)?.total == total
 }
 
-test "on small mines where weight runs out first, the order is nearly always the cheapest one" {
+test "on small mines where weight runs out first, the order is the cheapest one" {
   set_time_limit(120s)
   asked = each(Asked.all)
   var rng = random.new(u64(Int(asked))), too_heavy = 0, not_best = 0
@@ -104,7 +104,7 @@ test "on small mines where weight runs out first, the order is nearly always the
     if cheapest_within(mine, goals, limits)?.total.price != least { not_best += 1 }
   }
 
-  expect too_heavy >= 15 and not_best <= 1
+  expect too_heavy >= 15 and not_best == 0
 }
 
 test "when supplies needn't last the year, they go to the floor and then to the cheapest machine" {

@@ -7,6 +7,7 @@ import ./goal { Goals }
 import ./mine { Mine }
 import ./order { Load, Order, Price, Refusal, has_same_terms, minimums_fit, no_limits }
 import ./rationing { Rationing }
+import ./seesaw
 
 // The search can't see what happens between two checkpoints, so it wants as many as the report has.
 // But it makes many forecasts, and a large mine has to do with fewer.
@@ -246,6 +247,12 @@ pub fn choose_above_floors(mine: Mine, floors: Goals, least: Order, plain: Order
   }
 
   improve_by_exchanges(edit best, tariff)
+  if seesaw.best_order(mine, floors, :most_available, least.limits, best.order) is some(found)
+      and least.with_packs_of(found) is some(order) {
+    best = Basket(mine, order, intervals_for(mine))
+    best.set_goals(mine, floors)
+  }
+
   var tidied = copy best
   tidy(edit tidied, tariff)
   if tidied.meets_goals() { tidied.order } else { best.order }

@@ -147,7 +147,11 @@ fn rationed_stakes(start: Basket, goals: Goals, budget: Price, margin: F64) -> S
 // The cheapest order found with both limits lifted. The limits of `essentials` make no difference.
 pub fn without_limits(mine: Mine, goals: Goals, essentials: Order) -> Order? {
   start = unlimited_basket(mine, goals, essentials)
-  var best = try filled(start, start.forecast.full_own_stakes(), by_price, no_limits.weight)
+
+  // Under an assembly that's always short, a subpart can lower the forecast, and the fill can end
+  // below what the search without goals gets.
+  var best = filled(start, start.forecast.full_own_stakes(), by_price, no_limits.weight)
+    else try seesawed(mine, goals, search.most_available(mine, start.order), no_limits.weight)
 
   // That bought for the whole year, which is wasteful if the goals let machines stop for good.
   if best.basket.forecast.stopped_share() >= search.ration_tolerance {

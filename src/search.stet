@@ -189,6 +189,17 @@ fn tidy(edit basket: Basket, tariff: Tariff) {
   basket.fill(stakes, tariff)
 }
 
+// The most available order found within the limits of `essentials`.
+pub fn most_available(mine: Mine, essentials: Order) -> Order {
+  claim if succeeds { has_same_terms(result, essentials) }
+
+  var best = best_fill(Basket(mine, essentials, intervals_for(mine)))
+  tariff = Tariff(essentials.room(), best.money_share)
+  improve_by_exchanges(edit best.basket, tariff)
+  tidy(edit best.basket, tariff)
+  best.basket.order
+}
+
 pub fn choose_order(mine: Mine, limits: Load) -> Order fails Refusal | TooManyFailures {
   claim (fails Refusal { .. }) == not minimums_fit(mine.parts.map(part => part.supply), limits)
 
@@ -201,12 +212,7 @@ pub fn choose_order(mine: Mine, limits: Load) -> Order fails Refusal | TooManyFa
     every at, line in result.lines { line.supply == mine.parts[at].supply }
   }
 
-  essentials = Order.of_essentials(mine.parts.map(part => part.supply), limits)
-  var best = best_fill(Basket(mine, essentials, intervals_for(mine)))
-  tariff = Tariff(essentials.room(), best.money_share)
-  improve_by_exchanges(edit best.basket, tariff)
-  tidy(edit best.basket, tariff)
-  best.basket.order
+  most_available(mine, Order.of_essentials(mine.parts.map(part => part.supply), limits))
 }
 
 // Adds what the floors lack, and makes room for it by removing what they can spare. Returns none if

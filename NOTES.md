@@ -36,6 +36,8 @@ None.
 16. A machine's downtime belongs to the part that stopped it, for as long as that part is missing, and
     a repair's wait to the subpart. Where parts are repaired, an approximation will do. The causes add up
     to all that's lost.
+17. If a run with floors alone reaches some availability, adding a target no higher succeeds, and costs
+    no more.
 
 ## Other rules that a user would notice
 - Money may be left unspent: packs that add less than a second of running time a year aren't ordered,

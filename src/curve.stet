@@ -165,6 +165,10 @@ pub fn between(mine: Mine, goals: Goals, least: Order, order: Order) -> Curve
   require least.total.price <= order.total.price
   claim if succeeds { keeps_goals(result.points, goals) }
   claim if succeeds {
+    every point in result.points { point.order.total.price <= order.total.price }
+  }
+
+  claim if succeeds {
     every point in result.points { has_same_terms(point.order, order) }
   }
 

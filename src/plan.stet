@@ -22,8 +22,20 @@ fn if_it_meets(goals: Goals, mine: Mine, proposed: Order?) -> Point? {
   if goals.are_met(point.figures) { point } else { none }
 }
 
-// `known` are points within the limits of `essentials`, cheapest first. If none of them meets the
-// goals, the last is the order made without goals.
+// The most available of the cheapest.
+fn cheapest_of(points: [Point]) -> Point? {
+  claim (result is none) == points.is_empty()
+  claim if result is some(best) {
+    (any point in points { identical(point, best) })
+      and every point in points { best.order.total.price <= point.order.total.price }
+  }
+
+  least = (try points.min_by(point => point.order.total.price)).order.total.price
+  points.filter(point => point.order.total.price == least).max_by(point => point.figures.mine)
+}
+
+// `known` are points within the limits of `essentials`. If none of them meets the goals, the last
+// is the order made without goals.
 fn cheapest_to_meet(goals: Goals, mine: Mine, essentials: Order, known: [Point]) -> Point {
   proved require every point in known { has_same_terms(point.order, essentials) }
   claim if succeeds { has_same_terms(result.order, essentials) }
@@ -31,12 +43,19 @@ fn cheapest_to_meet(goals: Goals, mine: Mine, essentials: Order, known: [Point])
     every point in known { not goals.are_met(point.figures) }
   }
 
+  claim if succeeds {
+    every point in known {
+      if goals.are_met(point.figures) { result.order.total.price <= point.order.total.price }
+    }
+  }
+
   // The amounts that are asked for are more than were given.
   claim if fails OutOfReach { needed: some(load), .. } { not load.is_within(essentials.limits) }
 
   var options = known.filter(point => goals.are_met(point.figures))
   lifted = if_it_meets(goals, mine, cheapest.without_limits(mine, goals, essentials))
-  proposed = cheapest.within_limits(mine, goals, essentials, lifted?.order, options.first()?.order)
+  proposed =
+    cheapest.within_limits(mine, goals, essentials, lifted?.order, cheapest_of(options)?.order)
   if if_it_meets(goals, mine, proposed) is some(point) { options.push(point) }
 
   // This is why a run succeeds if its limits are the amounts that OutOfReach gave.
@@ -44,7 +63,7 @@ fn cheapest_to_meet(goals: Goals, mine: Mine, essentials: Order, known: [Point])
     options.push(Point { ..point, order })
   }
 
-  options.min_by(point => (point.order.total.price, -point.figures.mine))
+  cheapest_of(options)
     else fail OutOfReach { plain: known[known.size - 1].figures, needed: lifted?.order.total }
 }
 
@@ -75,6 +94,14 @@ fn to_target(mine: Mine, goals: Goals, plain: Curve) -> Curve {
     is_on_terms(result, plain.order()) and keeps_goals(result.points, goals)
   }
 
+  claim if goals.has_floors() and above_floors(mine, goals.without_target(), plain) succeeds {
+    alone = above_floors(mine, goals.without_target(), plain).last()
+    if goals.are_met(alone.figures) {
+      not fails OutOfReach { .. }
+        and if succeeds { result.order().total.price <= alone.order.total.price }
+    }
+  }
+
   // If the stock at the mine is enough, not even a free pack is ordered.
   essentials = curve.essentials_of(plain.order())
   if essentials.lines.all(line => line.packs == 0)
@@ -82,10 +109,18 @@ fn to_target(mine: Mine, goals: Goals, plain: Curve) -> Curve {
     return curve.between(mine, goals, essentials, essentials)
   }
 
-  best = cheapest_to_meet(goals, mine, essentials, plain.points)
-  if not goals.has_floors() { return curve.between(mine, goals, essentials, best.order) }
-  least = cheapest_to_meet(goals.without_target(), mine, essentials, [best])
-  curve.between(mine, goals, least.order, best.order)
+  if not goals.has_floors() {
+    best = cheapest_to_meet(goals, mine, essentials, plain.points)
+    return curve.between(mine, goals, essentials, best.order)
+  }
+
+  // The plan for the floors alone is made first, so that a target never does worse than that.
+  floors = goals.without_target()
+  floored = above_floors(mine, floors, plain).points catch OutOfReach(_) { List<Point>() }
+  best = cheapest_to_meet(goals, mine, essentials, floored + plain.points)
+  least = floored.first() else cheapest_to_meet(floors, mine, essentials, [best])
+  start = if best.order.total.price < least.order.total.price { best.order } else { least.order }
+  curve.between(mine, goals, start, best.order)
 }
 
 pub fn make(mine: Mine, limits: Load, goals: Goals) -> Curve

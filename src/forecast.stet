@@ -108,6 +108,23 @@ fn Forecast.outlook_of(self, part: Size) -> Outlook {
   }
 }
 
+// The same, if only the stock of the assembly's subparts has changed. That mostly leaves its
+// pipeline as it was until late in the year, when they may run out.
+fn Forecast.revised_outlook_of(self, assembly: Size) -> Outlook {
+  var outlook = copy @outlooks[assembly]
+  for at, count in @pipelines_of(assembly) {
+    if count == outlook.pipelines[at] { continue }
+    cover = Cover(count, @stock[assembly])
+    outlook.pipelines[at] = count
+    outlook.shortages[at] = cover.shortage()
+    for index, user in @demand.parts[assembly].machines {
+      outlook.losses[index][at] = cover.loss(user.shares[at] / @machine_counts[user.machine])
+    }
+  }
+
+  outlook
+}
+
 // The total loss of each kind of machine, at each checkpoint.
 pub fn Forecast.machine_losses(self) -> List<List<F64>> {
   var totals = List.filled(@machine_counts.size, List.filled(@demand.checkpoints.size, 0.0))
@@ -235,7 +252,7 @@ pub fn Forecast.set_stock(edit self, part: Size, stock: Int) -> ignorable List<O
   var replaced = List<Outlook>()
   affected = copy @affected
   for changed in affected[part] {
-    outlook = @outlook_of(changed)
+    outlook = if changed == part { @outlook_of(part) } else { @revised_outlook_of(changed) }
     replaced.push(replace(edit @outlooks[changed], outlook))
   }
 

@@ -49,6 +49,8 @@ None.
   use every look.
 - A file whose only ignored headings are blank gets no line in TO CHECK. Empty headings may repeat, but
   two that are the very same run of spaces are refused, like any two with the same name.
+- A subpart that's inside 16 or more assemblies, and is used by the dozen, is bought in longer strides. Its
+  quantity can then be some packs from the very best.
 - Names match whatever their case. A machine and a part can't share a name.
 - A part can be listed only once in each parent, and can't contain itself.
 - A part with no repair_days can't have a scrap_percent below 100.

@@ -186,6 +186,8 @@ floors alone, it goes on to spend the rest, and never removes a pack that a floo
 It takes under a second for the example, about 12 s for 2,000 parts and 45 s for 10,000. It's slower
 if one assembly has hundreds of direct subparts: 20 s for 400, and three minutes for 2,000. It's also
 slower when it has to ration: about a minute for 2,000 heavily used parts and half the money they need.
+100 assemblies that share two seals take about 10 s, against 17 s with two seals each. If the seals seldom
+fail, both take under 5 s, and sharing can be the slower.
 A run with goals takes up to about four times as long as one without. The exception is limits that buy
 almost nothing: a run without goals is then over at once, but working out what to ask for still takes
 about as long as planning with enough.

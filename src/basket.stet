@@ -15,6 +15,7 @@ const goal_urgency = 1000.0
 
 // The part of the way to a part's expected need that's covered in one step.
 const stride_fraction = 1.0 / 16
+const widest_stride_fraction = 0.5
 
 // Offers whose values are this close are taken in any order.
 const near_tie = 0.05
@@ -94,12 +95,20 @@ fn is_better(a: Offer, b: Offer) -> Bool { (a.value, b.part) > (b.value, a.part)
 type Offers {
   heap: Heap<Offer> = Heap(),
   latest: Map<Size, Offer> = Map(),
-  stale: List<Size> = [],  // the parts whose offers to add may have got better
+  stale: List<Size> = [],          // the parts whose offers to add may have got better
+  doubts: Map<Size, Int> = Map(),  // how often each part's offer has been doubted
 }
 
 fn Offers.put(edit self, offer: Offer) {
   @latest[offer.part] = offer
   @heap.push(offer, is_better)
+}
+
+// Makes a part's offer stale, once in so many calls.
+fn Offers.doubt(edit self, part: Size, once_in: Int) {
+  edit doubts = @doubts.get_or_insert(part, 0)
+  doubts += 1
+  if doubts % once_in == 0 { @stale.push(part) }
 }
 
 fn Offers.best(edit self) -> Offer? {
@@ -124,12 +133,18 @@ fn Basket.need(self, part: Size) -> Moments {
   @forecast.outlooks[part].pipelines.last() else panic("a year has checkpoints")
 }
 
+// Valuing a subpart means working out each assembly above it again. This is 1 for most parts, and
+// more for one that's in many assemblies, which is then valued less often and moved in longer
+// strides.
+fn Basket.slowness(self, part: Size) -> Int { @forecast.affected[part].size.ceil_div(16) }
+
 // How many packs to move at once. It's one for most parts, and more for those that are used by the
 // hundred, until their stock is close to what they need.
 fn Basket.stride(self, part: Size) -> Packs {
   line = @order.lines[part]
   need = @need(part)
-  pieces = max((need.mean - F64(line.stock())).abs(), need.variance.sqrt()) * stride_fraction
+  fraction = min(stride_fraction * F64(@slowness(part)), widest_stride_fraction)
+  pieces = max((need.mean - F64(line.stock())).abs(), need.variance.sqrt()) * fraction
   packs = (pieces / F64(line.supply.pack_size)).floor().to_int() else panic("the need is finite")
   max(packs, 1)
 }
@@ -225,7 +240,7 @@ fn Basket.add_best(
     leads = offers.would_lead(offer)
     offers.put(offer)
     if leads {
-      offers.stale = @parts_undervalued_by(part)
+      for inner in @parts_undervalued_by(part) { offers.doubt(inner, once_in: @slowness(inner)) }
       @add(part, offer.packs)
       return true
     }

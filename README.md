@@ -125,7 +125,29 @@ instead say that no order was found.
 
 The search may miss the very best order, and so, rarely, the only one that meets the goals. But if the
 order made without goals meets them all, the run succeeds. With floors alone its availability is no lower,
-and with a target its cost is no higher.
+and with a target its cost is no higher. And if a run with floors alone reaches some availability, adding a
+target no higher succeeds, and costs no more.
+
+This is how often the search missed, on drawn mines with tight allowances, whose goals could all be met.
+`slow/goal_misses.sh` measures it again.
+
+| Parts | Compared with | Goals | Mines | Called out of reach | Worse order | At worst |
+|-|-|-|-:|-:|-:|-|
+| 4 to 7 | every possible order | floors | 2,000 | 0 | 2 | 0.15 points lower |
+| | | target | 2,000 | 0 | 0 | |
+| | | both | 2,000 | 0 | 0 | |
+| 10 to 30 | one order that meets the goals | floors | 200 | 0 | 0 | |
+| | | target | 200 | 0 | 0 | |
+| | | both | 200 | 0 | 0 | |
+
+Each allowance is just the weight of a good order, and the goals are that order's figures, or up to a point
+less. In the small mines, it always rules out the cheapest order that meets the goals. The larger ones have
+too many orders to try, so their rows miss any order that's better than both. Of 300 more like them, one
+cost 3% too much. Mines of over 30 parts weren't measured, and get less of the search's last step.
+
+A capped assembly can make the forecast rise when a subpart is short, and a goal that only such an order
+meets is easier to miss. Of 1,000 mines that were drawn to be like that, with goals within a point of what
+ample limits buy, 6 were wrongly told that no order was found with both limits lifted.
 
 ## Reading the report
 - **Availability** is the share of the year that machines aren't waiting for a part, weighted by
@@ -181,16 +203,20 @@ worse.** At 12000 kg, the example gets 96.46% for 232,470.00 from a budget of 25
 With goals, it first makes the order without them. It then looks for the cheapest order that meets
 them, by adding the packs that do most for the goals that are still missed, removing those that
 turn out not to be needed, and trying exchanges. If that's too heavy, it puts a price on weight. With
-floors alone, it goes on to spend the rest, and never removes a pack that a floor needs.
+floors alone, it goes on to spend the rest, and never removes a pack that a floor needs. Each of these
+searches ends by going back and forth between orders that meet the goals and orders that fit the limits,
+for up to about half a second, and keeps the best that does both. With floors and a target, it first makes
+the plan for the floors alone.
 
 It takes under a second for the example, about 12 s for 2,000 parts and 45 s for 10,000. It's slower
 if one assembly has hundreds of direct subparts: 20 s for 400, and three minutes for 2,000. It's also
 slower when it has to ration: about a minute for 2,000 heavily used parts and half the money they need.
 100 assemblies that share two seals take about 10 s, against 17 s with two seals each. If the seals seldom
 fail, both take under 5 s, and sharing can be the slower.
-A run with goals takes up to about four times as long as one without. The exception is limits that buy
-almost nothing: a run without goals is then over at once, but working out what to ask for still takes
-about as long as planning with enough.
+
+A run with goals takes up to about four times as long as one without, and up to two seconds more. The
+exception is limits that buy almost nothing: a run without goals is then over at once, but working out what
+to ask for still takes about as long as planning with enough.
 
 ## What's proved, and what's only tested
 The proofs take the files and the command line as they were read, and stop before the report is laid out
@@ -217,6 +243,8 @@ Proved of the command:
 - Otherwise it goes on to print the report, unless the goals are out of reach (exit 4) or a part fails too
   often to calculate.
 - It exits with 4 only if there's a floor or a target. It isn't proved that they really are out of reach.
+- If a run with floors alone gives a plan, the same run with a target that this plan reaches doesn't exit
+  with 4, and its order costs no more.
 - If it finds a mistake as it reads the files, it exits with 2.
 - No report is printed with an exit of 1, 2 or 4, and a plan ends with 0 only if its report was written.
 - Apart from the help, standard output gets only the report, once.
@@ -252,13 +280,14 @@ chain or shared at several levels. They have up to three kinds of machine, repai
   Others can be further out: the worst of 120 was 7 points below.
 - That goals are reached when they can be: the proofs would pass an exit of 4 for any goals. On 270 small
   mines, goals that some order meets are all reached. On those and others, the amounts that an exit of 4
-  gives are enough, and the order is no worse than one without goals that meets them. A wider trial missed
-  floors that could be met on 9 of 2,314 mines (see [REVIEWS.md](REVIEWS.md)).
-- How good an order with goals is, against every possible order of small mines. With no limits it's the
-  cheapest in at least 357 of 360. If the cheapest is too heavy, it's nearly always the cheapest that fits,
-  but a miss can be large: one cost three times what it had to (see [REVIEWS.md](REVIEWS.md)). On 40 mines
-  whose best order misses a floor, it's the best that meets the floors. The time that goals take was
-  measured by hand.
+  gives are enough, and the order is no worse than one without goals that meets them. On 30 mines with a
+  capped assembly, it gives amounts whenever the order without goals or limits meets the goals.
+- How good an order with goals is, against every possible order of small mines. It's the cheapest on 360
+  mines with no limits, and the best on 300 with tight allowances. On 40 mines whose best order misses a
+  floor, it's the best that meets the floors. A wider trial is under [Goals](#goals). The time that goals
+  take was measured by hand.
+- That sharing two seals is no slower than having two for each assembly, on three mines of 40 to 100
+  assemblies.
 - How good an order with caps is. On 144 small mines it's the best possible, and goals that some order
   meets are reached. On 24 that can't afford a year's supplies, it's at most 2 points below a planner's.
 - Which parts are named as being at their caps, or over them in a refusal, on 36 drawn mines and a

@@ -142,8 +142,9 @@ This is how often the search missed, on drawn mines with tight allowances, whose
 
 Each allowance is just the weight of a good order, and the goals are that order's figures, or up to a point
 less. In the small mines, it always rules out the cheapest order that meets the goals. The larger ones have
-too many orders to try, so their rows miss any order that's better than both. Of 300 more like them, one
-cost 3% too much. Mines of over 30 parts weren't measured, and get less of the search's last step.
+too many orders to try, so they may have misses that this comparison can't see. In another trial of 300
+like them, one order cost 3% too much. Mines of over 30 parts weren't measured, and get less of the
+search's last step.
 
 A capped assembly can make the forecast rise when a subpart is short, and a goal that only such an order
 meets is easier to miss. Of 1,000 mines that were drawn to be like that, with goals within a point of what
@@ -294,6 +295,6 @@ chain or shared at several levels. They have up to three kinds of machine, repai
   large one.
 - The causes of downtime. On drawn mines with no assemblies, each part's Lost is compared with a
   simulation. It's within 0.7 points on 45 mines with no repairs, which is the simulation's own noise, and
-  within 5 points on 45 with repairs, where the average gap is under 1. On 30 mines, putting the parts inside an assembly that's repaired at
-  once moves a part's Lost by under 10 points. Slower repairs that wait on several subparts can be
-  further out.
+  within 5 points on 45 with repairs, where the average gap is under 1. On 30 mines, putting the parts
+  inside an assembly that's repaired at once moves a part's Lost by under 10 points. Slower repairs that
+  wait on several subparts weren't measured.

@@ -4,40 +4,34 @@
 None.
 
 ## Rules that must always hold
-1. The order and every point of the curve never cost more than the budget, or weigh more than the
-   allowance, whatever the goals.
-2. Every quantity in them is a whole number of packs, and no more than the part's cap. A cap counts
-   ordered packs, so stock at the mine doesn't use it up.
-3. In each of them every essential part reaches its minimum, counting the stock at the mine, or the
-   plan is refused. It is refused only when the minimums really don't fit the limits or the caps, and
-   before any goal is looked at.
-4. Stock at the mine is counted before anything is bought.
-5. The forecast counts repairs that wait on smaller parts, and nothing that's scrapped comes back
-   before the next sealift.
-6. The minimums come first, and then every floor, whatever the machine's importance. Without a target,
+1. The order and every point of the curve are within the budget and the allowance, whatever the goals.
+   Each quantity in them is a whole number of packs, and no more than the part's cap.
+2. Stock at the mine is counted before anything is bought. It counts toward a minimum, and doesn't use
+   up a cap.
+3. In the order and at every point, each essential part reaches its minimum, or the plan is refused. It
+   is refused only when the minimums really don't fit the limits or the caps, and before any goal is
+   looked at.
+4. The minimums come first, and then every floor, whatever the machine's importance. Without a target,
    the rest of the money and cargo space go where they buy the most availability, including what a capped
    part can't take. With one, the order is the cheapest that meets every goal, and the most available of
    those. But if the stock at the mine meets the minimums, the target and the floors, not even free packs
    are ordered. The search may miss the very best order.
-7. A mistake in the planners' files is reported, and never planned around.
-8. Down the curve, each point costs more than the one before and gives more availability.
-9. The curve's last point is the order that's printed.
-10. A printed order meets every goal by the report's own figures, rounded as they're printed.
-11. The curve starts at the cheapest order found that meets the minimums and floors. Every point meets
-    every floor, and only the last reaches a target.
-12. If no order is found that meets every goal within the limits, there's no report, and the exit code
-    is 4. A run whose limits are the cost and weight that the message gives succeeds. Lifting the limits
-    doesn't lift the caps.
-13. If the order made without goals meets them all, the run succeeds. With floors alone its
-    availability is no lower, and with a target its cost is no higher.
-14. Without goals, nothing that goals need changes a report or a refusal. Without caps, nothing that
-    caps need does. The line of rule 15 is the one exception.
-15. If a file lacks its column for floors or caps, a report names every heading that was ignored there.
-16. A machine's downtime belongs to the part that stopped it, for as long as that part is missing, and
-    a repair's wait to the subpart. Where parts are repaired, an approximation will do. The causes add up
-    to all that's lost.
-17. If a run with floors alone reaches some availability, adding a target no higher succeeds, and costs
-    no more.
+5. A printed order meets every goal by the report's own figures, rounded as they're printed. If no such
+   order is found within the limits, there's no report, and the exit code is 4. A run whose limits are
+   the cost and weight that the message gives succeeds. Lifting the limits doesn't lift the caps.
+6. Asking for what a run already gives never does worse. If the order made without goals meets them all,
+   or the order for the floors alone reaches the target, the run succeeds. With floors alone its
+   availability is no lower than that order's, and with a target its cost is no higher.
+7. The curve starts at the cheapest order found that meets the minimums and floors, and ends at the order
+   that's printed. Each point costs more than the one before and gives more availability. Every point
+   meets every floor, and only the last reaches a target.
+8. The forecast counts repairs that wait on smaller parts, and nothing that's scrapped comes back
+   before the next sealift.
+9. A machine's downtime belongs to the part that stopped it, for as long as that part is missing, and
+   a repair's wait to the subpart. Where parts are repaired, an approximation will do. The causes add up
+   to all that's lost.
+10. A mistake in the planners' files is reported, and never planned around.
+11. If a file lacks its column for floors or caps, a report names every heading that was ignored there.
 
 ## Other rules that a user would notice
 - Money may be left unspent: packs that add less than a second of running time a year aren't ordered,

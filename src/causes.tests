@@ -12,15 +12,15 @@ test "the blame goes to the seal when pumps wait for it, and to the workshop whe
     ["Truck,Pump,1,0", "Pump,Seal,1,3"],
   )
 
-  expect of(mine, Forecast(mine, 96, [1, 2]))[0]
+  expect of(mine, Forecast(mine, full_intervals, [1, 2]))[0]
     is Cause { part: 1, reason: :scrapped, held_up: :repair_of(0), .. }
-  expect of(mine, Forecast(mine, 96, [1, 40]))[0]
+  expect of(mine, Forecast(mine, full_intervals, [1, 40]))[0]
     is Cause { part: 0, reason: :in_repair, held_up: :machine(0), .. }
 }
 
 test "a mine where nothing fails has no causes" {
   mine = mine_of(["Truck,4,"], ["Belt,1,1,1,,,,"], ["Truck,Belt,1,0"])
-  expect of(mine, Forecast(mine, 96, [0])).is_empty()
+  expect of(mine, Forecast(mine, full_intervals, [0])).is_empty()
 }
 
 test "the causes add up to the downtime, whatever the stock" (seed: u64) {

@@ -1,3 +1,4 @@
+import ./forecast { full_intervals }
 import ./samples { mine_of }
 
 fn on_day(mine: Mine, day: F64) -> List<PartDemand> {
@@ -7,7 +8,7 @@ fn on_day(mine: Mine, day: F64) -> List<PartDemand> {
 fn is_close(a: F64, b: F64) -> Bool { (a - b).abs() < 1e-9 }
 
 test "the checkpoints stand for the whole year, from its first moment to its last" {
-  points = checkpoints(each(1, 12, 96))
+  points = checkpoints(each(1, 12, full_intervals))
   expect points[0].day == 0 and points[points.size - 1].day == 365
   expect is_close(points.sum(point => point.weight), 1)
   expect is_close(points.sum(point => point.weight * point.day), 182.5)

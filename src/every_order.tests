@@ -1,4 +1,5 @@
-// Tries every order that a small mine could make, and judges goals by the ticket's own words.
+// Tries every order that a small mine could make. It judges goals without the program's own test: a
+// goal is met if the figure, rounded to two decimals, is at least as high.
 import random { Rng }
 import ./forecast { Forecast, full_intervals }
 import ./goal { Figures, Goal, Goals }

@@ -8,12 +8,12 @@ fn is_close(a: F64, b: F64) -> Bool { (a - b).abs() < 0.0002 }
 
 test "with no spares, a machine runs until its first failure" {
   mine = mine_of(["Truck,{each(1, 7)},"], ["Belt,1,1,1,,,,"], ["Truck,Belt,2,1.5"])
-  expect is_close(Forecast(mine, 96, [0]).availability(), (1 - (-3.0).exp()) / 3)
+  expect is_close(Forecast(mine, full_intervals, [0]).availability(), (1 - (-3.0).exp()) / 3)
 }
 
 test "a shortage of what can't be repaired grows all year" {
   mine = mine_of(["Truck,4,"], ["Belt,1,1,1,,,,"], ["Truck,Belt,1,3"])
-  expect is_close(Forecast(mine, 96, [0]).average_shortage(0), 6)
+  expect is_close(Forecast(mine, full_intervals, [0]).average_shortage(0), 6)
 }
 
 test "a repair that takes no time only holds a machine up when its subpart is missing" {
@@ -23,13 +23,16 @@ test "a repair that takes no time only holds a machine up when its subpart is mi
     ["Truck,Pump,1,5", "Pump,Seal,1,3"],
   )
 
-  expect is_close(Forecast(mine, 96, [0, 100]).availability(), 1)
-  expect is_close(Forecast(mine, 96, [0, 0]).availability(), (1 - (-3.0).exp()) / 3)
+  expect is_close(Forecast(mine, full_intervals, [0, 100]).availability(), 1)
+  expect is_close(Forecast(mine, full_intervals, [0, 0]).availability(), (1 - (-3.0).exp()) / 3)
 }
 
 test "machines count by their number and their importance" {
   mine = mine_of(["Truck,3,", "Mill,1,9"], ["Belt,1,1,1,,,,"], ["Mill,Belt,1,1"])
-  expect is_close(Forecast(mine, 96, [0]).availability(), 0.25 + 0.75 * (1 - (-1.0).exp()))
+  expect is_close(
+    Forecast(mine, full_intervals, [0]).availability(),
+    0.25 + 0.75 * (1 - (-1.0).exp()),
+  )
 }
 
 // Three levels, with a bearing that's used at two of them and by both machines.
@@ -51,7 +54,7 @@ fn nested_mine() -> Mine {
 test "the forecast agrees with a simulation of the mine" {
   stock: List<Int> =
     each([0, 0, 0, 0], [2, 2, 0, 9], [2, 2, 3, 2], [2, 2, 6, 4], [3, 4, 8, 5], [1, 1, 20, 20])
-  forecast = Forecast(nested_mine(), 96, stock).machine_availabilities()
+  forecast = Forecast(nested_mine(), full_intervals, stock).machine_availabilities()
   simulated = simulate_years(nested_mine(), stock, 4000).availabilities
   for kind in 0..2 { expect (forecast[kind] - simulated[kind]).abs() < 0.02 }
 }
@@ -103,7 +106,8 @@ test "the forecast is too hopeful for a machine that shares an unstocked part wi
   )
 
   stock: List<Int> = [2, seals]
-  expect (100 * Forecast(mine, 96, stock).machine_availabilities()[0]).round() == F64(forecast)
+  expect (100 * Forecast(mine, full_intervals, stock).machine_availabilities()[0]).round()
+    == F64(forecast)
   expect (100 * simulate_years(mine, stock, 20_000).availabilities[0]).round() == F64(simulated)
 }
 
@@ -119,7 +123,7 @@ test "the forecast is too gloomy for a machine whose assemblies all wait for the
   mine = mine_of(["Mill,1,"], parts.map(row => row[..]), uses.map(row => row[..]))
   (seals, forecast, simulated) = each((15, 67, 78), (30, 100, 100))
   stock = List.filled_by(11, part => if part == 0 { seals } else { 0 })
-  expect (100 * Forecast(mine, 96, stock).availability()).round() == F64(forecast)
+  expect (100 * Forecast(mine, full_intervals, stock).availability()).round() == F64(forecast)
   expect (100 * simulate_years(mine, stock, 5000).availabilities[0]).round() == F64(simulated)
 }
 

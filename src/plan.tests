@@ -11,8 +11,9 @@ fn figures_of(mine: Mine, order: Order) -> Figures {
   Forecast(mine, full_intervals, order.stock()).figures()
 }
 
-// Checks all that the ticket promises of a plan, and returns whether there is one. If there isn't,
-// it checks the plan for the amounts that are asked for.
+// Checks that a plan keeps its limits, caps and goals, and is no worse than the one without goals
+// if that meets them. Returns whether there is a plan. If there isn't, it checks the plan for the
+// amounts that are asked for.
 fn audit_plan(mine: Mine, limits: Load, goals: Goals) -> Bool {
   plain = make(mine, limits, Goals {}).last()
   points = make(mine, limits, goals).points catch OutOfReach(missed) {
@@ -45,19 +46,17 @@ fn audit_plan(mine: Mine, limits: Load, goals: Goals) -> Bool {
   true
 }
 
-test "goals that some order meets are nearly always reached" {
+test "goals that some order meets are reached" {
   set_time_limit(120s)
   asked = each(Asked.all)
-  var rng = random.new(u64(Int(asked))), missed = 0
+  var rng = random.new(u64(Int(asked)))
   for at in 0..90 {
     mine = draw_mine(Shape.all[at % Shape.all.size], rng.between(3, 6), edit rng)
     limits = draw_limits(mine, edit rng)
     outcomes = every_outcome(mine, limits)
     goals = draw_goals(outcomes[rng.below(outcomes.size)].figures, asked, edit rng)
-    if not audit_plan(mine, limits, goals) { missed += 1 }
+    expect audit_plan(mine, limits, goals)
   }
-
-  expect missed == 0
 }
 
 fn draw_any_goals(mine: Mine, asked: Asked, least: F64, edit rng: Rng) -> Goals {

@@ -2,7 +2,7 @@ import random { Rng }
 import ./cheapest
 import ./drawn_mines { Shape, draw_mine, draw_limits, load_of }
 import ./every_order { draw_goals, every_outcome, meets }
-import ./forecast { Forecast }
+import ./forecast { Forecast, full_intervals }
 import ./hand_order { best_by_hand, draw_hungry_mine, draw_short_caps, draw_short_limits }
 import ./order { Kilograms, Money, Price, Weight }
 import ./samples { example_mine, floors_header, mine_of, with_caps }
@@ -247,7 +247,7 @@ test "a subpart gets another look once its assembly is stocked" {
 
   // That covers the pumps in repair and a year's seals, but not pumps to stand in for seals.
   chosen = packs_for(mine, 2_500_000, 0)
-  expect Forecast(mine, 96, chosen).availability() > 0.999
+  expect Forecast(mine, full_intervals, chosen).availability() > 0.999
 }
 
 test "two supplies that can't last the year are bought to run out together" {
@@ -260,7 +260,7 @@ test "two supplies that can't last the year are bought to run out together" {
   // A year of both costs a million.
   (budget, share_of_year) = each((300_000, 0.3), (550_000, 0.55))
   chosen = packs_for(mine, Money(budget), 0)
-  expect Forecast(mine, 96, chosen).availability() > share_of_year - 0.015
+  expect Forecast(mine, full_intervals, chosen).availability() > share_of_year - 0.015
 }
 
 test "on mines that can't afford a year's supplies, the order is about as good as a planner's" {
@@ -270,7 +270,7 @@ test "on mines that can't afford a year's supplies, the order is about as good a
   for _ in 0..8 {
     mine = draw_hungry_mine(shape, edit rng)
     limits = draw_short_limits(mine, edit rng)
-    found = Forecast(mine, 96, choose_order(mine, limits).stock()).availability()
+    found = Forecast(mine, full_intervals, choose_order(mine, limits).stock()).availability()
     expect found > best_by_hand(mine, limits) - 0.02
   }
 }
@@ -330,7 +330,8 @@ test "on small mines whose best order misses a floor, the order is the best one 
     if meets((try outcomes.max_by(other => other.figures.mine)).figures, floors) { continue }
 
     tried += 1
-    found = Forecast(mine, 96, (try above_floors(mine, floors, limits)).stock()).figures()
+    found =
+      Forecast(mine, full_intervals, (try above_floors(mine, floors, limits)).stock()).figures()
     expect meets(found, floors)
     expect outcomes.all(
       other => other.figures.mine < found.mine + 1e-6 or not meets(other.figures, floors)
@@ -355,7 +356,7 @@ test "money isn't spent on a machine for the days after a cap has stopped it" {
   // The balls last three tenths of a year, for 68,100 with the bits. The rest runs the kiln for
   // 68%.
   chosen = packs_for(with_caps(mine, [("Ball", 900)]), 130_000, 0)
-  expect Forecast(mine, 96, chosen).availability() > 0.316 - 0.015
+  expect Forecast(mine, full_intervals, chosen).availability() > 0.316 - 0.015
 }
 
 test "with caps that can't last the year either, the order is about as good as a planner's" {
@@ -366,7 +367,7 @@ test "with caps that can't last the year either, the order is about as good as a
     var mine = draw_hungry_mine(shape, edit rng)
     limits = draw_short_limits(mine, edit rng)
     draw_short_caps(edit mine, edit rng)
-    found = Forecast(mine, 96, choose_order(mine, limits).stock()).availability()
+    found = Forecast(mine, full_intervals, choose_order(mine, limits).stock()).availability()
     expect found > best_by_hand(mine, limits) - 0.02
   }
 }

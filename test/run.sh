@@ -25,11 +25,12 @@ code=0
 "$PROGRAM" "$example" --budget 400000 --weight 20000 > /dev/full 2> err || code=$?
 test "$code" = 3
 
-# The ticket for goals asks for at most 182,000, and at least 94.5%. README.md quotes both figures.
+# A target buys less than the budget would.
 "$PROGRAM" "$example" --budget 250000 --weight 12000 --target 95 > out
 grep -q '^Availability  95\.00%' out
 grep -q '^Cost  *179,500\.00 ' out
 
+# A floor for the mill costs the mine some availability.
 mkdir floored
 cp "$example"/parts.csv "$example"/uses.csv floored
 sed '1s/$/,floor_percent/; 1!s/$/,/; /^Ball mill/s/$/98/' "$example"/machines.csv > floored/machines.csv
@@ -37,7 +38,7 @@ sed '1s/$/,floor_percent/; 1!s/$/,/; /^Ball mill/s/$/98/' "$example"/machines.cs
 grep -q '^Availability  94\.80%' out
 grep -q '^Ball mill  *1  *98\.00%  *35\.29%  *98\.39%' out
 
-# The ticket for caps asks for at least 94.4%. README.md quotes the figure.
+# What a capped part can't take goes to the others. Striking out the extra tires would leave 93.85%.
 mkdir capped
 cp "$example"/machines.csv "$example"/uses.csv capped
 sed '1s/$/,max_packs/; 1!s/$/,/; /^Tire/s/$/6/' "$example"/parts.csv > capped/parts.csv

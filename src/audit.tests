@@ -8,17 +8,19 @@ import ./mine { Mine }
 import ./order { Load, Supply }
 import ./plain_forecast { PlainForecast }
 
-// The words of each line, without the commas in numbers.
 fn words_of(lines: Str) -> List<List<Text>> {
-  lines.lines().map(line => line.words().map(word => word.replace(",", "")))
+  lines.lines().map(line => line.words().map(word => Text(word)))
 }
 
-// The rows of a section, below its headings.
-fn rows_under(title: Str, report: Str) -> List<List<Text>> {
+// The words of each row of a section, below its headings.
+pub fn rows_under(title: Str, report: Str) -> List<List<Text>> {
   (_, rest) = report.cut_text("{title}\n")
   (section, _) = (rest else panic("the report has that section")).cut_text("\n\n")
   words_of(section)[1..]
 }
+
+// So that the cells can be read as numbers.
+fn without_commas(printed: Str) -> Text { printed.replace(",", "") }
 
 fn number(cell: Str) -> F64 {
   cell.trim_suffix("%").to_float() else panic("the cell is a number")
@@ -132,7 +134,8 @@ fn audit_caps(mine: Mine, packs: [Int], report: Str) {
   expect report.ends_with(expected.join("")) and report.count("its cap") == expected.size
 }
 
-pub fn audit_report(mine: Mine, limits: Load, report: Str, target: Goal? = none) {
+pub fn audit_report(mine: Mine, limits: Load, printed: Str, target: Goal? = none) {
+  report = without_commas(printed)
   packs = audit_order(mine, report)
   total = load_of(mine, packs)
   expect total.price <= limits.price and total.weight <= limits.weight
@@ -169,7 +172,7 @@ pub fn audit_report(mine: Mine, limits: Load, report: Str, target: Goal? = none)
 
   audit_curve(mine, limits, total, overall(mine, after), report)
   audit_causes(mine, planned, overall(mine, after), report)
-  audit_caps(mine, packs, report)
+  audit_caps(mine, packs, printed)
 }
 
 // A refusal names just the limits and the caps that are too low, and lists what the minimums need.
@@ -183,7 +186,7 @@ pub fn audit_refusal(mine: Mine, limits: Load, message: Str) {
   }
 
   lacking = mine.parts.filter(part => packs_needed(part.supply) > 0)
-  expect words_of(message)[2..] == lacking.map(part => {
+  expect words_of(without_commas(message))[2..] == lacking.map(part => {
     packs = packs_needed(part.supply)
     cells: List<Text> = [part.name, "{packs}"]
     cells + load_cells(pack_load(part.supply, packs))

@@ -1,4 +1,5 @@
 import random { Rng }
+import ./audit { rows_under }
 import ./curve { up_to }
 import ./demand
 import ./samples { mine_of }
@@ -105,13 +106,6 @@ fn heavy_mine(edit rng: Rng) -> Mine {
   }
 
   mine_of(["Truck,{rng.between(1, 4)},"], parts.map(row => row[..]), uses.map(row => row[..]))
-}
-
-// The words of each row of a section, below its headings.
-fn rows_under(title: Str, report: Str) -> List<List<Text>> {
-  (_, rest) = report.cut_text("{title}\n")
-  (section, _) = (rest else panic("the report has that section")).cut_text("\n\n")
-  section.lines()[1..].map(line => line.words().map(word => Text(word)))
 }
 
 test "the whole report describes the curve's last point, against the limits that were given" {

@@ -148,36 +148,11 @@ fn random_mine(edit rng: Rng) -> Mine {
   )
 }
 
-// Tries every order of the parts from `part` on, given the stock of the earlier ones.
-fn best_possible(
-  mine: Mine,
-  edit forecast: Forecast,
-  part: Size,
-  price: Price,
-  weight: Weight,
-) -> F64 {
-  supply = (mine.parts.get(part) else return forecast.availability()).supply
-  var best = 0.0, packs = 0
-  while supply.pack.price * packs <= price and supply.pack.weight * packs <= weight {
-    stock = supply.on_hand + packs * supply.pack_size
-    if stock >= supply.minimum {
-      forecast.set_stock(part, stock)
-      price_left = price - supply.pack.price * packs
-      weight_left = weight - supply.pack.weight * packs
-      best = max(best, best_possible(mine, edit forecast, part + 1, price_left, weight_left))
-    }
-
-    packs += 1
-  }
-
-  best
-}
-
 // How much more availability the best order gives than the search's.
 fn gap_to_best(mine: Mine, limits: Load) -> F64 {
-  var forecast = Forecast(mine, intervals_for(mine), choose_order(mine, limits).stock())
-  found = forecast.availability()
-  best_possible(mine, edit forecast, 0, limits.price, limits.weight) - found
+  found = Forecast(mine, full_intervals, choose_order(mine, limits).stock()).availability()
+  best = every_outcome(mine, limits).map(outcome => outcome.figures.mine).max()
+  (best else panic("the order that was found is one")) - found
 }
 
 test "on small mines, the order is the best one or close to it" {

@@ -2,7 +2,7 @@
 import random { Rng }
 import ./mine { Fitting, Machine, Mine, Part }
 import ./order { Kilograms, Load, Money, Supply }
-import ./samples { caps_header, floors_header, machines_header, parts_header, uses_header }
+import ./samples { Files, caps_header, floors_header, machines_header, parts_header, uses_header }
 
 // How the parts are fitted in each other. Those that are in no assembly are fitted in a machine.
 pub type Shape =
@@ -140,8 +140,6 @@ pub fn draw_limits(mine: Mine, edit rng: Rng) -> Load {
     weight: needed.weight + Kilograms.units(rng.between(40_000, 200_000)),
   }
 }
-
-pub data Files { machines: Text, parts: Text, uses: Text }
 
 fn blank_if_zero(pieces: Int) -> Text {
   if pieces == 0 { "" } else { "{pieces}" }

@@ -11,18 +11,32 @@ pub const parts_header =
 pub const caps_header = parts_header.replace("\n", ",max_packs\n")
 pub const uses_header = "parent,part,quantity,failures_per_year\n"
 
+// The text of the planners' three files.
+pub data Files { machines: Text, parts: Text, uses: Text }
+
 // Takes the rows of the three files, without their headers.
+pub fn Files.new(
+  machines: [Str],
+  parts: [Str],
+  uses: [Str],
+  first_header: Str = machines_header,
+  second_header: Str = parts_header,
+) -> Files {
+  Files {
+    machines: first_header + machines.join("\n"),
+    parts: second_header + parts.join("\n"),
+    uses: uses_header + uses.join("\n"),
+  }
+}
+
 pub fn mine_of(
   machines: [Str],
   parts: [Str],
   uses: [Str],
   first_header: Str = machines_header,
 ) -> Mine {
-  input.parse(
-    first_header + machines.join("\n"),
-    parts_header + parts.join("\n"),
-    uses_header + uses.join("\n"),
-  )
+  files = Files(machines, parts, uses, first_header)
+  input.parse(files.machines, files.parts, files.uses)
 }
 
 // The same mine, with a cap for each of the parts that are named.

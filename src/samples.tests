@@ -29,6 +29,33 @@ pub fn Files.new(
   }
 }
 
+// Two trucks, whose pumps are repaired with seals. The masks are essential.
+pub const small_mine = Files {
+  machines: machines_header + "Truck,2,\n",
+  parts: parts_header + "Pump,1,1000,40,,,10,\nSeal,5,50,0.5,1,,,\nMask,4,200,3,1,6,,\n",
+  uses: uses_header + "Truck,Pump,1,1\nPump,Seal,1,2\n",
+}
+
+// `floors` has the cells for the truck and the generator, and `caps` those for the truck's tires
+// and the generator's brushes. If either is none, its file has no such column.
+pub fn truck_and_generator(floors: (Str, Str)? = none, caps: (Str, Str)? = none) -> Files {
+  var files = Files(
+    ["Truck,1,5", "Generator,1,"],
+    ["Tire,1,100,10,,,,", "Brush,1,100,2,,,,"],
+    ["Truck,Tire,1,3", "Generator,Brush,1,1"],
+  )
+
+  if floors is some((truck, generator)) {
+    files.machines = floors_header + "Truck,1,5,{truck}\nGenerator,1,,{generator}\n"
+  }
+
+  if caps is some((tires, brushes)) {
+    files.parts = caps_header + "Tire,1,100,10,,,,,{tires}\nBrush,1,100,2,,,,,{brushes}\n"
+  }
+
+  files
+}
+
 pub fn mine_of(
   machines: [Str],
   parts: [Str],

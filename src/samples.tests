@@ -36,6 +36,20 @@ pub const small_mine = Files {
   uses: uses_header + "Truck,Pump,1,1\nPump,Seal,1,2\n",
 }
 
+// A truck and a more important loader share their hoses. The masks are essential, and never fail.
+pub const hoses_and_masks = Files(
+  ["Truck,2,", "Loader,1,3"],
+  ["Hose,2,100,4,1,,,", "Mask,4,100,3,1,6,,"],
+  ["Truck,Hose,1,1", "Loader,Hose,2,1"],
+)
+
+// Three trucks, whose pumps are mostly repaired, and can wait for seals.
+pub const pumps_and_seals = Files(
+  ["Truck,3,"],
+  ["Pump,1,1000,40,1,,20,10", "Seal,1,50,1,,,,"],
+  ["Truck,Pump,1,0.4", "Pump,Seal,1,1"],
+)
+
 // `floors` has the cells for the truck and the generator, and `caps` those for the truck's tires
 // and the generator's brushes. If either is none, its file has no such column.
 pub fn truck_and_generator(floors: (Str, Str)? = none, caps: (Str, Str)? = none) -> Files {

@@ -3,7 +3,11 @@ import random { Rng }
 import server/scenarios { CommandResult }
 import ../drawn_mines { draw_caps, draw_limits, draw_mine, files_of }
 import ../main { options_for, printed, run_drawn, run_on }
-import ../samples { Files, parts_header, small_mine, truck_and_generator, uses_header }
+import ../samples {
+  Files, hoses_and_masks, parts_header, pumps_and_seals, small_mine, truck_and_generator,
+  uses_header,
+}
+import ./report { shared_hoses }
 
 test "a mistake in a file exits with 2" with scenarios {
   (row, message) = each(
@@ -13,6 +17,14 @@ test "a mistake in a file exits with 2" with scenarios {
 
   expect run_on(Files { ..small_mine, uses: uses_header + row }, "--budget 1500 --weight 100")
     == CommandResult { exit_code: 2, stderr: "spares: uses.csv: {message}\n" }
+}
+
+test "a part that contains itself exits with 2" with scenarios {
+  files = Files { ..pumps_and_seals, uses: pumps_and_seals.uses + "\nSeal,Pump,1,1" }
+  expect run_on(files, "--budget 400 --weight 100") == CommandResult {
+    exit_code: 2,
+    stderr: "spares: uses.csv: a part contains itself: \"Pump\" contains \"Seal\" contains \"Pump\"\n",
+  }
 }
 
 test "a floor that's out of range exits with 2" with scenarios {
@@ -26,6 +38,25 @@ test "a floor that's out of range exits with 2" with scenarios {
 test "a cap that isn't a whole number exits with 2" with scenarios {
   result = run_on(truck_and_generator(caps: ("1.5", "")), "--budget 400 --weight 100")
   expect result.exit_code == 2 and result.stdout == "" and result.stderr.contains("max_packs")
+}
+
+test "a spreadsheet's export gives the same report as tidy files" with scenarios {
+  files = Files {
+    ..hoses_and_masks,
+    machines: "\u{feff}Importance,MACHINE,Count\r\n,Truck, 2 \r\n,,\r\n3,Loader,1\r\n",
+    uses: "part,Parent,Notes,failures_per_year,quantity\r\n"
+      + "hose,TRUCK,\"rear, left\",1,1\r\nHOSE,loader,,1,2\r\n",
+  }
+
+  expect run_on(files, "--budget 400 --weight 100") == printed(shared_hoses)
+}
+
+test "a misspelled heading for a column that's required exits with 2" with scenarios {
+  files = Files { ..hoses_and_masks, parts: hoses_and_masks.parts.replace("essential", "esential") }
+  expect run_on(files, "--budget 400 --weight 100") == CommandResult {
+    exit_code: 2,
+    stderr: "spares: parts.csv: there's no column called essential_minimum\n",
+  }
 }
 
 const misspelled_caps: [u8] = embed "../../test/misspelled_caps.out"

@@ -3,9 +3,9 @@ import random
 import server/scenarios { CommandResult }
 import ../audit { audit_refusal, audit_report }
 import ../drawn_mines { Shape, draw_mine, essential_load }
-import ../main { run_drawn, run_on }
+import ../main { printed, run_drawn, run_on }
 import ../order { Load }
-import ../samples { Files, caps_header, floors_header, small_mine }
+import ../samples { Files, caps_header, floors_header, hoses_and_masks, small_mine }
 
 test "refuses a plan whose essential minimums don't fit, and prints no order" with scenarios {
   (limits, reason) = each(
@@ -20,6 +20,24 @@ test "refuses a plan whose essential minimums don't fit, and prints no order" wi
   listing = "Part  Packs    Cost     kg\nMask      2  400.00  6.000\n"
   stderr = "spares: the plan is refused: the essential minimums {reason}\n{listing}"
   expect run_on(small_mine, limits) == CommandResult { exit_code: 1, stderr }
+}
+
+const minimums_only: [u8] = embed "../../test/minimums_only.out"
+
+test "minimums that take up both limits are the order, and the curve's only point" with scenarios {
+  expect run_on(hoses_and_masks, "--budget 200 --weight 6") == printed(minimums_only)
+}
+
+test "minimums that are a gram too heavy are refused" with scenarios {
+  expect run_on(hoses_and_masks, "--budget 400 --weight 5.999") == CommandResult {
+    exit_code: 1,
+    stderr: """
+      spares: the plan is refused: the essential minimums weigh 6 kg, which is 0.001 kg over the allowance
+      Part  Packs    Cost     kg
+      Mask      2  200.00  6.000
+
+      """,
+  }
 }
 
 test "minimums that are too large to add up are refused" with scenarios {

@@ -4,7 +4,7 @@ import server/scenarios
 import ../audit { audit_report }
 import ../drawn_mines { Shape, draw_limits, draw_mine }
 import ../main { printed, run_drawn, run_on }
-import ../samples { Files, small_mine }
+import ../samples { Files, hoses_and_masks, pumps_and_seals, small_mine }
 
 test "every figure in the report of a drawn mine adds up" with scenarios {
   set_time_limit(120s)
@@ -23,6 +23,19 @@ test "every figure in the report of a drawn mine adds up" with scenarios {
 test "says so when there's nothing to order" with scenarios {
   files = Files { ..small_mine, parts: small_mine.parts.replace(",1,6,", ",6,6,") }
   expect run_on(files, "--budget 0 --weight 0").stdout.contains("Nothing is ordered.")
+}
+
+pub const shared_hoses: [u8] = embed "../../test/shared_hoses.out"
+
+test "a shared part's cause names the machine that it holds up most" with scenarios {
+  expect run_on(hoses_and_masks, "--budget 400 --weight 100") == printed(shared_hoses)
+}
+
+const waiting_repairs: [u8] = embed "../../test/waiting_repairs.out"
+
+test "an assembly's downtime is divided between scrap, the workshop and its subpart"
+    with scenarios {
+  expect run_on(pumps_and_seals, "--budget 150 --weight 100") == printed(waiting_repairs)
 }
 
 const stopped_mill: [u8] = embed "../../test/stopped_mill.out"
@@ -60,4 +73,17 @@ test "points out machines and parts that uses.csv leaves out" with scenarios {
     No failure calls for Fan\u{fffd}belt, so none is ordered.
 
     """
+}
+
+const unused_parts: [u8] = embed "../../test/unused_parts.out"
+
+test "the subpart of an assembly that can't be repaired adds failures, and isn't ordered"
+    with scenarios {
+  files = Files(
+    ["Truck,1,", "Mill,1,"],
+    ["Lamp,1,100,1,,,,", "Bulb,1,10,1,,,,", "Rag,1,1,1,,,,"],
+    ["Truck,Lamp,1,0.5", "Lamp,Bulb,2,0.25"],
+  )
+
+  expect run_on(files, "--budget 200 --weight 100") == printed(unused_parts)
 }

@@ -1,11 +1,12 @@
 // An order and its forecast, changed together, a few packs at a time.
 import graph
-import ./forecast { Forecast, Stakes }
+import ./forecast { Forecast }
 import ./gauge { Gauge }
 import ./goal { Goals }
 import ./mine { Mine }
 import ./order { Load, Order, Packs, Price, Weight, has_same_terms, landed }
 import ./pipeline { Moments }
+import ./stakes { Stakes }
 
 // Packs that add less than a second of running time a year aren't worth shipping.
 pub const least_gain = 1.0 / (365 * 24 * 3600)
@@ -152,7 +153,7 @@ fn Basket.stride(self, part: Size) -> Packs {
 // `packs` is negative to take some away.
 fn Basket.gain_from(edit self, part: Size, packs: Int, stakes: Stakes) -> F64 {
   line = @order.lines[part]
-  @forecast.gain_from(part, line.stock() + packs * line.supply.pack_size, stakes)
+  stakes.gain_from(edit @forecast, part, line.stock() + packs * line.supply.pack_size)
 }
 
 fn Basket.offer_to_add(edit self, part: Size, stakes: Stakes, tariff: Tariff) -> Offer? {
@@ -256,7 +257,7 @@ pub fn Basket.fill(edit self, stakes: Stakes, tariff: Tariff, except: Size? = no
 }
 
 // Adds the packs that do most for the missed goals, until they're met. Returns false if it can't.
-// See Forecast.own_stakes.
+// `own_stakes` are for :each_machine.
 pub fn Basket.fill_to_goals(
   edit self,
   own_stakes: Stakes,
@@ -291,7 +292,8 @@ pub fn Basket.fill_to_goals(
 pub fn Basket.reach_goals(edit self, own_stakes: Stakes, tariff: Tariff) -> Bool {
   claim has_same_terms(@order, old @order)
 
-  @fill_to_goals(own_stakes, tariff) or @fill_to_goals(@forecast.full_own_stakes(), tariff)
+  @fill_to_goals(own_stakes, tariff)
+    or @fill_to_goals(Stakes(@forecast, :each_machine, :always), tariff)
 }
 
 // Removes the packs that make no difference at these stakes.
@@ -344,7 +346,7 @@ fn Basket.shrink(edit self, cut: Cut, except: Size? = none) {
   claim has_same_terms(@order, old @order)
 
   if cut.excess(@order) <= 0 { return }
-  stakes = @forecast.present_stakes()
+  stakes = Stakes(@forecast, :whole_mine, :as_forecast)
   var offers = Offers {}
   for part in 0..@order.lines.size {
     if part == except { continue }
@@ -411,6 +413,6 @@ pub fn Basket.cut_to(edit self, budget: Price, surplus: Surplus) -> Bool {
   claim has_same_terms(@order, old @order) and result == (@order.total.price <= budget)
 
   if not @shrink_to(Load { ..@order.limits, price: budget }, surplus) { return false }
-  @fill_within(budget, @forecast.present_stakes(), money_share: 1)
+  @fill_within(budget, Stakes(@forecast, :whole_mine, :as_forecast), money_share: 1)
   true
 }

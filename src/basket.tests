@@ -19,7 +19,7 @@ fn basket_for(target: Goal?, budget: Price) -> Basket {
 fn Basket.packs(self) -> List<Int> { @order.lines.map(line => Int(line.packs)) }
 
 fn Basket.reach(edit self) -> Bool {
-  @fill_to_goals(@forecast.own_stakes([13, 13]), Tariff(@order.room(), 1))
+  @fill_to_goals(Stakes(@forecast, :each_machine, :at_least([13, 13])), Tariff(@order.room(), 1))
 }
 
 test "filling to the goals serves floors first, whatever the importance, and stops when it's done" {
@@ -50,7 +50,7 @@ test "a pack that a goal needs isn't trimmed, tidied away or squeezed out" {
   basket.trim(1000)
   expect basket.packs() == [3, 2]
 
-  basket.remove_needless(basket.forecast.present_stakes())
+  basket.remove_needless(Stakes(basket.forecast, :whole_mine, :as_forecast))
   basket.set_budget(500)
   expect not basket.squeeze_in(0, :useful) and basket.packs() == [3, 2]
 }

@@ -2,13 +2,14 @@
 // and then trying exchanges and the seesaw on the best.
 import ./basket { Basket, Surplus, Tariff, least_gain }
 import ./demand { Demand }
-import ./forecast { Stakes, full_intervals }
+import ./forecast { full_intervals }
 import ./goal { Goal, Goals }
 import ./mine { Mine }
 import ./order { Kilograms, Load, Money, Order, Price, Weight, has_same_terms, no_limits }
 import ./rationing { Rationing }
 import ./search { Turns }
 import ./seesaw
+import ./stakes { Stakes }
 
 const by_price = Tariff { per_price: 1, per_kilogram: 0 }
 
@@ -23,7 +24,7 @@ fn Candidate.new(take basket: Basket, allowance: Weight) -> Candidate? {
     basket.set_limits(Load { ..no_limits, weight: total.weight })
   } else {
     basket.set_limits(Load { price: total.price, weight: allowance })
-    basket.fill(basket.forecast.present_stakes(), by_price)
+    basket.fill(Stakes(basket.forecast, :whole_mine, :as_forecast), by_price)
   }
 
   if not basket.meets_goals() { return none }
@@ -62,7 +63,11 @@ fn Candidate.with_one_less(self, part: Size, tariff: Tariff) -> Candidate? {
   if @basket.order.lines[part].optional_packs() == 0 { return none }
   var basket = copy @basket
   basket.remove(part, 1)
-  if not basket.fill_to_goals(@basket.forecast.present_own_stakes(), tariff, except: part) {
+  if not basket.fill_to_goals(
+    Stakes(@basket.forecast, :each_machine, :as_forecast),
+    tariff,
+    except: part,
+  ) {
     return none
   }
 
@@ -115,7 +120,7 @@ fn seesawed(mine: Mine, goals: Goals, start: Order, allowance: Weight) -> Candid
   limits = Load { ..no_limits, weight: allowance }
   order = try seesaw.best_order(mine, goals, :cheapest, limits, start)
   var basket = unlimited_basket(mine, goals, order)
-  basket.remove_needless(basket.forecast.present_stakes())
+  basket.remove_needless(Stakes(basket.forecast, :whole_mine, :as_forecast))
   Candidate(basket, allowance)
 }
 
@@ -141,7 +146,8 @@ fn rationed_stakes(start: Basket, goals: Goals, budget: Price, margin: F64) -> S
 
   var basket = copy start
   basket.set_budget(budget)
-  start.forecast.own_stakes(Rationing(basket, floor_runs).runs_for(aim_for(goals.target, margin)))
+  runs = Rationing(basket, floor_runs).runs_for(aim_for(goals.target, margin))
+  Stakes(start.forecast, :each_machine, :at_least(runs))
 }
 
 // The cheapest order found with both limits lifted. The limits of `essentials` make no difference.
@@ -150,8 +156,12 @@ pub fn without_limits(mine: Mine, goals: Goals, essentials: Order) -> Order? {
 
   // Under an assembly that's always short, a subpart can lower the forecast, and the fill can end
   // below what the search without goals gets.
-  var best = filled(start, start.forecast.full_own_stakes(), by_price, no_limits.weight)
-    else try seesawed(mine, goals, search.most_available(mine, start.order), no_limits.weight)
+  var best = filled(
+    start,
+    Stakes(start.forecast, :each_machine, :always),
+    by_price,
+    no_limits.weight,
+  ) else try seesawed(mine, goals, search.most_available(mine, start.order), no_limits.weight)
 
   // That bought for the whole year, which is wasteful if the goals let machines stop for good.
   if best.basket.forecast.stopped_share() >= search.ration_tolerance {
@@ -162,7 +172,12 @@ pub fn without_limits(mine: Mine, goals: Goals, essentials: Order) -> Order? {
   }
 
   for _ in 0..2 {
-    again = filled(start, best.basket.forecast.present_own_stakes(), by_price, no_limits.weight)
+    again = filled(
+      start,
+      Stakes(best.basket.forecast, :each_machine, :as_forecast),
+      by_price,
+      no_limits.weight,
+    )
     if not best.keep_better(again) { break }
   }
 
@@ -181,7 +196,8 @@ fn Candidate.lighten(edit self, start: Basket) -> Tariff {
   for _ in 0..balance_rounds {
     money_share = (low + high) / 2
     tariff = Tariff(scale, money_share)
-    attempt = filled(start, @basket.forecast.present_own_stakes(), tariff, @allowance)
+    attempt =
+      filled(start, Stakes(@basket.forecast, :each_machine, :as_forecast), tariff, @allowance)
     fits = attempt is some(candidate) and candidate.overweight() == 0
     if fits { low = money_share } else { high = money_share }
     if @keep_better(attempt) { best_tariff = tariff }

@@ -9,6 +9,7 @@ import ./goal { Figures, Goals, keeps_floors, reaches }
 import ./mine { Mine }
 import ./order { Load, Order, Price, has_same_terms, minimums_fit_if_any_order_does }
 import ./search
+import ./stakes { Stakes }
 
 const steps = 10
 
@@ -126,7 +127,7 @@ fn cut_back(above: Basket, least: Basket, budget: Price) -> Basket {
   // those.
   if least.order.lines.any(line => line.optional_packs() > 0) {
     var basket = copy least
-    basket.fill_within(budget, above.forecast.present_stakes(), money_share: 0.5)
+    basket.fill_within(budget, Stakes(above.forecast, :whole_mine, :as_forecast), money_share: 0.5)
     if basket.meets_goals() { options.push(basket) }
   }
 

@@ -166,71 +166,6 @@ pub fn Forecast.average_shortage(self, part: Size) -> F64 {
   @yearly_average(at => @outlooks[part].shortages[at].mean)
 }
 
-// Trying out changes, for the search.
-
-// For each kind of machine at each checkpoint, the availability that a unit less of loss would add.
-pub data Stakes { by_machine: List<List<F64>> }
-
-pub fn Stakes.times(self, weights: [F64]) -> Stakes {
-  by_machine = List.filled_by(weights.size, machine => {
-    @by_machine[machine].map(stake => stake * weights[machine])
-  })
-
-  Stakes { by_machine }
-}
-
-fn Forecast.stakes_by(self, weights: [F64], chance_running: fn(Size, Size) -> F64) -> Stakes {
-  by_machine = List.filled_by(weights.size, machine => {
-    List.filled_by(@demand.checkpoints.size, at => {
-      weights[machine] * @demand.checkpoints[at].weight * chance_running(machine, at)
-    })
-  })
-
-  Stakes { by_machine }
-}
-
-// The stakes if every machine were otherwise running.
-pub fn Forecast.full_stakes(self) -> Stakes { @stakes_by(@machine_weights, (_, _) => 1) }
-
-// The stakes as things stand. A spare is worth little to a machine that's down for other reasons.
-pub fn Forecast.present_stakes(self) -> Stakes {
-  losses = @machine_losses()
-  @stakes_by(@machine_weights, (machine, at) => (-losses[machine][at]).exp())
-}
-
-// Like the present stakes, but a machine counts if it was running at the checkpoint before. That
-// gives a worth to packs that put off a stoppage by less than the gap between two checkpoints.
-pub fn Forecast.hopeful_stakes(self) -> Stakes {
-  losses = @machine_losses()
-  @stakes_by(
-    @machine_weights,
-    (machine, at) => (-min(losses[machine][at], losses[machine][max(at - 1, 0)])).exp(),
-  )
-}
-
-// The stakes if each kind of machine were kept running for its first `runs` checkpoints.
-pub fn Forecast.stakes_if_running(self, runs: [Int]) -> Stakes {
-  @weighted_stakes_if_running(@machine_weights, runs)
-}
-
-// The same, but in each machine's own availability, whatever its importance.
-pub fn Forecast.own_stakes(self, runs: [Int]) -> Stakes {
-  @weighted_stakes_if_running(@machine_weights.map(_ => 1.0), runs)
-}
-
-pub fn Forecast.present_own_stakes(self) -> Stakes { @own_stakes(@machine_weights.map(_ => 0)) }
-
-pub fn Forecast.full_own_stakes(self) -> Stakes {
-  @stakes_by(@machine_weights.map(_ => 1.0), (_, _) => 1)
-}
-
-fn Forecast.weighted_stakes_if_running(self, weights: [F64], runs: [Int]) -> Stakes {
-  losses = @machine_losses()
-  @stakes_by(weights, (machine, at) => {
-    if at < runs[machine] { 1 } else { (-losses[machine][at]).exp() }
-  })
-}
-
 // With this loss, a machine has one chance in twenty of running.
 const stopped_loss = 3.0
 
@@ -261,31 +196,11 @@ pub fn Forecast.set_stock(edit self, part: Size, stock: Int) -> ignorable List<O
 
 // Undoes a set_stock, given the stock before it and the outlooks that it returned.
 pub fn Forecast.put_back(edit self, part: Size, stock: Int, take outlooks: List<Outlook>) {
+  claim @stock == (old @stock).with_item_at(part, stock)
+
   @stock[part] = stock
   affected = copy @affected
   for position, changed in affected[part] { swap(edit @outlooks[changed], edit outlooks[position]) }
-}
-
-// The availability that this stock of a part would add, at these stakes. It leaves the forecast as
-// it was.
-pub fn Forecast.gain_from(edit self, part: Size, stock: Int, stakes: Stakes) -> F64 {
-  claim @stock == old @stock
-
-  stock_before = @stock[part]
-  var before = @set_stock(part, stock), gain = 0.0
-  affected = copy @affected
-  for position, changed in affected[part] {
-    for index, user in @demand.parts[changed].machines {
-      for at, stake in stakes.by_machine[user.machine] {
-        gain += stake * (before[position].losses[index][at] - @outlooks[changed].losses[index][at])
-      }
-    }
-
-    swap(edit @outlooks[changed], edit before[position])
-  }
-
-  @stock[part] = stock_before
-  gain
 }
 
 // Adding in this many subparts' shortages takes about as long as the odds of one.

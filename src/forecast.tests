@@ -3,6 +3,7 @@ import ./drawn_mines { Shape, draw_mine }
 import ./plain_forecast { PlainForecast }
 import ./samples { mine_of }
 import ./simulated_year { simulate_years }
+import ./stakes { Stakes }
 
 fn is_close(a: F64, b: F64) -> Bool { (a - b).abs() < 0.0002 }
 
@@ -164,7 +165,7 @@ test "changing one part's stock gives the same forecast as starting afresh" (
   var forecast = Forecast(nested_mine(), 4, stock)
   for (part, pieces) in changes {
     before = copy forecast.outlooks
-    _ = forecast.gain_from(part, pieces, forecast.full_stakes())
+    _ = Stakes(forecast, :whole_mine, :always).gain_from(edit forecast, part, pieces)
     expect forecast.outlooks == before
 
     forecast.set_stock(part, pieces)
@@ -183,7 +184,7 @@ test "on mines of every shape, a changed stock is forecast and valued as a fresh
   mine = draw_mine(shape, 6, edit rng)
   var stock = List.filled(6, 0)
   var forecast = Forecast(mine, 4, stock)
-  stakes = forecast.present_stakes()
+  stakes = Stakes(forecast, :whole_mine, :as_forecast)
   for _ in 0..5 {
     part = rng.below(6)
     stock[part] = rng.below(5)
@@ -195,7 +196,7 @@ test "on mines of every shape, a changed stock is forecast and valued as a fresh
       }
     }
 
-    expect (forecast.gain_from(part, stock[part], stakes) - gain).abs() < 1e-9
+    expect (stakes.gain_from(edit forecast, part, stock[part]) - gain).abs() < 1e-9
     forecast.set_stock(part, stock[part])
     expect forecast.outlooks == fresh.outlooks
   }

@@ -2,12 +2,13 @@
 // trying exchanges on the best.
 import ./basket { Basket, Surplus, Tariff, least_gain }
 import ./demand { TooManyFailures }
-import ./forecast { Stakes }
+import ./forecast
 import ./goal { Goals }
 import ./mine { Mine }
 import ./order { Load, Order, Price, Refusal, has_same_terms, minimums_fit, no_limits }
 import ./rationing { Rationing }
 import ./seesaw
+import ./stakes { Stakes }
 
 // The search can't see what happens between two checkpoints, so it wants as many as the report has.
 // But it makes many forecasts, and a large mine has to do with fewer.
@@ -40,7 +41,7 @@ fn balanced(start: Basket, take first: Attempt) -> Attempt {
 
   var best = first
   for step in balance_steps {
-    stakes = best.basket.forecast.present_stakes()
+    stakes = Stakes(best.basket.forecast, :whole_mine, :as_forecast)
     for money_share in [best.money_share, best.money_share - step, best.money_share + step] {
       if not 0 <= money_share <= 1 { continue }
       attempt = Attempt(start, stakes, money_share)
@@ -68,14 +69,16 @@ fn rationed(start: Basket, rival: Basket) -> Attempt? {
     invariant if best is some(kept) { has_same_terms(kept.basket.order, start.order) }
 
     aim = (low + high) / 2
-    attempt = Attempt(start, start.forecast.stakes_if_running(rationing.runs_for(aim)), 0.5)
+    stakes = Stakes(start.forecast, :whole_mine, :at_least(rationing.runs_for(aim)))
+    attempt = Attempt(start, stakes, 0.5)
     if 1 - attempt.basket.forecast.stopped_share() >= aim { low = aim } else { high = aim }
     if attempt.availability > (best?.availability else 0) { best = attempt }
   }
 
   // The aim leaves out the stoppages that come by chance, which one more fill takes into account.
   aimed = try best
-  again = Attempt(start, aimed.basket.forecast.present_stakes(), aimed.money_share)
+  again =
+    Attempt(start, Stakes(aimed.basket.forecast, :whole_mine, :as_forecast), aimed.money_share)
   better = if again.availability > aimed.availability { again } else { aimed }
   if better.availability > to_beat { better } else { none }
 }
@@ -83,7 +86,7 @@ fn rationed(start: Basket, rival: Basket) -> Attempt? {
 fn best_fill(start: Basket) -> Attempt {
   claim has_same_terms(result.basket.order, start.order)
 
-  best = balanced(start, Attempt(start, start.forecast.full_stakes(), 0.5))
+  best = balanced(start, Attempt(start, Stakes(start.forecast, :whole_mine, :always), 0.5))
   if rationed(start, best.basket) is some(better) { balanced(start, better) } else { best }
 }
 
@@ -109,7 +112,7 @@ fn with_one_more(start: Basket, part: Size, tariff: Tariff, surplus: Surplus) ->
 
   var basket = copy start
   if not basket.squeeze_in(part, surplus) { return none }
-  basket.fill(basket.forecast.present_stakes(), tariff)
+  basket.fill(Stakes(basket.forecast, :whole_mine, :as_forecast), tariff)
   basket
 }
 
@@ -123,11 +126,15 @@ fn with_one_less(start: Basket, part: Size, tariff: Tariff) -> Basket? {
   var basket = copy start
   basket.remove(part, 1)
   if not basket.meets_goals()
-      and not basket.fill_to_goals(start.forecast.present_own_stakes(), tariff, except: part) {
+      and not basket.fill_to_goals(
+        Stakes(start.forecast, :each_machine, :as_forecast),
+        tariff,
+        except: part,
+      ) {
     return none
   }
 
-  basket.fill(start.forecast.present_stakes(), tariff, except: part)
+  basket.fill(Stakes(start.forecast, :whole_mine, :as_forecast), tariff, except: part)
   basket
 }
 
@@ -184,7 +191,7 @@ fn improve_by_exchanges(edit basket: Basket, tariff: Tariff) {
 fn tidy(edit basket: Basket, tariff: Tariff) {
   claim has_same_terms(basket.order, old basket.order)
 
-  stakes = basket.forecast.hopeful_stakes()
+  stakes = Stakes(basket.forecast, :whole_mine, :a_little_longer)
   basket.remove_needless(stakes)
   basket.fill(stakes, tariff)
 }
@@ -227,7 +234,7 @@ fn raised_to_floors(take basket: Basket, own_stakes: Stakes, tariff: Tariff) -> 
   }
 
   basket.set_limits(limits)
-  basket.fill(basket.forecast.present_stakes(), tariff)
+  basket.fill(Stakes(basket.forecast, :whole_mine, :as_forecast), tariff)
   if basket.meets_goals() { basket } else { none }
 }
 
@@ -246,7 +253,7 @@ pub fn choose_above_floors(mine: Mine, floors: Goals, least: Order, plain: Order
   // short of its assembly.
   filled = best_fill(best)
   tariff = Tariff(least.room(), filled.money_share)
-  stakes = best.forecast.present_own_stakes()
+  stakes = Stakes(best.forecast, :each_machine, :as_forecast)
   for basket in [filled.basket, other] {
     raised = raised_to_floors(basket, stakes, tariff) else continue
     if raised.forecast.availability() > best.forecast.availability() { best = raised }

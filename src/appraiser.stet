@@ -1,6 +1,7 @@
 // Forecasts many orders that are much alike, far more quickly than one by one. A part's prospects
 // depend only on its own stock and on that of the parts inside it, so each is worked out once.
 import math
+import ./effort
 import ./forecast { Forecast, full_intervals }
 import ./goal { Figures }
 import ./mine { Mine }
@@ -41,7 +42,7 @@ pub fn Appraiser.figures(edit self, stock: [Int]) -> Figures {
       for part in entry.contents {
         if @forecast.stock[part] == stock[part] { continue }
         @forecast.set_stock(part, stock[part])
-        @work += @forecast.effort_to_try(part) * (1 + users.size)
+        @work += effort.to_try(@forecast, part) * (1 + users.size)
       }
 
       @forecast.outlooks[entry.part].losses.map(losses => losses.map(loss => (-loss).exp()))

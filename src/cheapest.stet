@@ -2,11 +2,12 @@
 // and then trying exchanges and the seesaw on the best.
 import ./basket { Basket, Surplus, Tariff, least_gain }
 import ./demand { Demand }
+import ./effort
 import ./forecast { full_intervals }
 import ./goal { Goal, Goals }
 import ./mine { Mine }
 import ./order { Kilograms, Load, Money, Order, Price, Weight, has_same_terms, no_limits }
-import ./rationing { Rationing }
+import ./rationing { Rationing, ration_tolerance, stopped_share }
 import ./search { Turns }
 import ./seesaw
 import ./stakes { Stakes }
@@ -109,7 +110,7 @@ fn Candidate.improve_by_exchanges(edit self, tariff: Tariff) {
 }
 
 fn unlimited_basket(mine: Mine, goals: Goals, order: Order) -> Basket {
-  var basket = Basket(mine, order, search.intervals_for(mine))
+  var basket = Basket(mine, order, effort.intervals_for(mine))
   basket.set_limits(no_limits)
   basket.set_goals(mine, goals)
   basket
@@ -164,7 +165,7 @@ pub fn without_limits(mine: Mine, goals: Goals, essentials: Order) -> Order? {
   ) else try seesawed(mine, goals, search.most_available(mine, start.order), no_limits.weight)
 
   // That bought for the whole year, which is wasteful if the goals let machines stop for good.
-  if best.basket.forecast.stopped_share() >= search.ration_tolerance {
+  if stopped_share(best.basket.forecast) >= ration_tolerance {
     for margin in [0.0, 0.1] {
       stakes = rationed_stakes(start, goals, best.basket.order.total.price, margin)
       best.keep_better(filled(start, stakes, by_price, no_limits.weight))

@@ -4,6 +4,7 @@
 // curve's last point, and not always the search's.
 import ./basket { Basket, Surplus }
 import ./demand { TooManyFailures }
+import ./effort
 import ./forecast { Forecast, full_intervals }
 import ./goal { Figures, Goals, keeps_floors, reaches }
 import ./mine { Mine }
@@ -175,8 +176,8 @@ pub fn between(mine: Mine, goals: Goals, least: Order, order: Order) -> Curve
 
   var forecast = Forecast(mine, full_intervals, order.stock())
   var points: List<Point> = [Point { order, figures: forecast.figures() }]
-  var basket = Basket(mine, order, search.intervals_for(mine))
-  var bare = Basket(mine, least, search.intervals_for(mine))
+  var basket = Basket(mine, order, effort.intervals_for(mine))
+  var bare = Basket(mine, least, effort.intervals_for(mine))
   basket.set_goals(mine, goals.without_target())
   bare.set_goals(mine, goals.without_target())
   for step in reverse 0..steps {

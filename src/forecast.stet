@@ -138,7 +138,7 @@ pub fn Forecast.machine_losses(self) -> List<List<F64>> {
 }
 
 // The average over the year of something that has a value at each checkpoint.
-fn Forecast.yearly_average(self, value_at: fn(Size) -> F64) -> F64 {
+pub fn Forecast.yearly_average(self, value_at: fn(Size) -> F64) -> F64 {
   var total = 0.0
   for at, checkpoint in @demand.checkpoints { total += checkpoint.weight * value_at(at) }
   total
@@ -166,19 +166,6 @@ pub fn Forecast.average_shortage(self, part: Size) -> F64 {
   @yearly_average(at => @outlooks[part].shortages[at].mean)
 }
 
-// With this loss, a machine has one chance in twenty of running.
-const stopped_loss = 3.0
-
-// The availability that's lost at times when machines are all but sure to be down. The present
-// stakes are blind to it.
-pub fn Forecast.stopped_share(self) -> F64 {
-  stopped = @machine_losses().map(losses => {
-    @yearly_average(at => if losses[at] > stopped_loss { 1 } else { 0 })
-  })
-
-  math.dot(@machine_weights, stopped)
-}
-
 // Changes one part's stock, and returns the outlooks that this replaced.
 pub fn Forecast.set_stock(edit self, part: Size, stock: Int) -> ignorable List<Outlook> {
   claim @stock == (old @stock).with_item_at(part, stock)
@@ -201,17 +188,4 @@ pub fn Forecast.put_back(edit self, part: Size, stock: Int, take outlooks: List<
   @stock[part] = stock
   affected = copy @affected
   for position, changed in affected[part] { swap(edit @outlooks[changed], edit outlooks[position]) }
-}
-
-// Adding in this many subparts' shortages takes about as long as the odds of one.
-const waits_per_cover = 50
-
-// Roughly the work of calling gain_from or set_stock for a part, counted in Covers.
-pub fn Forecast.effort_to_try(self, part: Size) -> Int {
-  covers = @affected[part].sum(changed => 1 + @demand.parts[changed].waits.size / waits_per_cover)
-  covers * @demand.checkpoints.size
-}
-
-pub fn Forecast.effort_to_try_all(self) -> Int {
-  List.filled_by(@stock.size, part => @effort_to_try(part)).sum()
 }

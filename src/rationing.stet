@@ -1,10 +1,27 @@
 // When the limits can't supply every machine for the whole year, some have to stop early. This
 // guesses which, and when, from the parts' average use and from what the caps allow.
 import graph
+import math
 import ./basket { Basket }
 import ./demand { days_in_year }
 import ./forecast { Forecast }
 import ./order { Supply }
+
+// With this loss, a machine has one chance in twenty of running.
+const stopped_loss = 3.0
+
+// The availability that's lost at times when machines are all but sure to be down. Stakes that take
+// them to run :as_forecast are blind to it.
+pub fn stopped_share(forecast: Forecast) -> F64 {
+  stopped = forecast.machine_losses().map(losses => {
+    forecast.yearly_average(at => if losses[at] > stopped_loss { 1 } else { 0 })
+  })
+
+  math.dot(forecast.machine_weights, stopped)
+}
+
+// A share of the year that's too small for rationing to look for.
+pub const ration_tolerance = 0.01
 
 // Shares of the money and the weight that the order has free.
 data Cost { price: F64 = 0, weight: F64 = 0 }

@@ -2,21 +2,13 @@
 // trying exchanges on the best.
 import ./basket { Basket, Surplus, Tariff, least_gain }
 import ./demand { TooManyFailures }
-import ./forecast
+import ./effort { intervals_for }
 import ./goal { Goals }
 import ./mine { Mine }
 import ./order { Load, Order, Price, Refusal, has_same_terms, minimums_fit, no_limits }
-import ./rationing { Rationing }
+import ./rationing { Rationing, ration_tolerance, stopped_share }
 import ./seesaw
 import ./stakes { Stakes }
-
-// The search can't see what happens between two checkpoints, so it wants as many as the report has.
-// But it makes many forecasts, and a large mine has to do with fewer.
-pub fn intervals_for(mine: Mine) -> Int {
-  // There are odds to work out for each part, and for each kind of machine that's fitted with it.
-  size = max(mine.parts.size, mine.machines.sum(machine => machine.parts.size))
-  (48_000 / max(size, 1)).clamp(12, forecast.full_intervals)
-}
 
 // How far each round moves the balance between money and weight, in both directions.
 const balance_steps = [0.5, 0.25, 0.125, 0.0625, 0.03125]
@@ -52,16 +44,13 @@ fn balanced(start: Basket, take first: Attempt) -> Attempt {
   best
 }
 
-// A share of the year that's too small for rationing to look for.
-pub const ration_tolerance = 0.01
-
 // Those rounds never buy for the days after the best order so far has stopped a machine. So if
 // `rival` stops any, this fills `start` to keep the machines running for a chosen share of the
 // year, and looks for the largest share that's met. Returns none if that doesn't beat the rival.
 fn rationed(start: Basket, rival: Basket) -> Attempt? {
   claim if result is some(attempt) { has_same_terms(attempt.basket.order, start.order) }
 
-  if rival.forecast.stopped_share() < ration_tolerance { return none }
+  if stopped_share(rival.forecast) < ration_tolerance { return none }
   rationing = Rationing(start)
   to_beat = rival.forecast.availability()
   var low = to_beat, high = rationing.reach(), best: Attempt? = none
@@ -71,7 +60,7 @@ fn rationed(start: Basket, rival: Basket) -> Attempt? {
     aim = (low + high) / 2
     stakes = Stakes(start.forecast, :whole_mine, :at_least(rationing.runs_for(aim)))
     attempt = Attempt(start, stakes, 0.5)
-    if 1 - attempt.basket.forecast.stopped_share() >= aim { low = aim } else { high = aim }
+    if 1 - stopped_share(attempt.basket.forecast) >= aim { low = aim } else { high = aim }
     if attempt.availability > (best?.availability else 0) { best = attempt }
   }
 
@@ -145,11 +134,11 @@ const exchange_effort = 3_000_000
 // The parts to try exchanges on, the largest first, and round again until none of them helps.
 pub type Turns { largest_first: List<Size>, most: Int, taken: Int = 0, in_vain: Int = 0 }
 
-pub fn Turns.new(basket: Basket, tariff: Tariff, effort: Int) -> Turns {
+pub fn Turns.new(basket: Basket, tariff: Tariff, allowed: Int) -> Turns {
   costs = basket.order.lines.map(line => tariff.cost(line.supply.pack))
   Turns {
     largest_first: List.filled_by(costs.size, part => Size(part)).sorted_by(part => -costs[part]),
-    most: effort.ceil_div(max(basket.forecast.effort_to_try_all(), 1)),
+    most: allowed.ceil_div(max(effort.to_try_all(basket.forecast), 1)),
   }
 }
 

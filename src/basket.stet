@@ -1,7 +1,7 @@
 // An order and its forecast, changed together, a few packs at a time.
 import graph
 import ./forecast { Forecast }
-import ./gauge { Gauge }
+import ./goal_tracker { GoalTracker }
 import ./goal { Goals }
 import ./mine { Mine }
 import ./order { Load, Order, Packs, Price, Weight, has_same_terms, landed }
@@ -24,7 +24,8 @@ const near_tie = 0.05
 pub type Basket {
   pub readonly order: Order,
   pub readonly forecast: Forecast,
-  gauge: Gauge? = none,  // if there are goals. It only catches up with the stock when it's read.
+  // if there are goals. It only catches up with the stock when it's read.
+  tracker: GoalTracker? = none,
 }
   claim @forecast.stock.size == @order.lines.size
   // This is about each method, since squeeze_in puts the forecast a pack ahead while it works.
@@ -52,24 +53,24 @@ pub fn Basket.new(mine: Mine, take order: Order, intervals: Int) -> Basket {
 pub fn Basket.set_goals(edit self, mine: Mine, goals: Goals) {
   claim @order == old @order
 
-  @gauge = if goals.is_empty() { none } else { some(Gauge(mine, goals, @forecast.stock)) }
+  @tracker = if goals.is_empty() { none } else { some(GoalTracker(mine, goals, @forecast.stock)) }
 }
 
 pub fn Basket.meets_goals(edit self) -> Bool {
   claim @order == old @order
 
-  edit gauge = @gauge else return true
-  gauge.follow(@forecast.stock)
-  gauge.is_met()
+  edit tracker = @tracker else return true
+  tracker.follow(@forecast.stock)
+  tracker.is_met()
 }
 
 // The mine's availability, by the full forecast if there are goals.
 pub fn Basket.judged_availability(edit self) -> F64 {
   claim @order == old @order
 
-  edit gauge = @gauge else return @forecast.availability()
-  gauge.follow(@forecast.stock)
-  gauge.figures.mine
+  edit tracker = @tracker else return @forecast.availability()
+  tracker.follow(@forecast.stock)
+  tracker.figures.mine
 }
 
 // Puts money and weight on one scale.
@@ -179,10 +180,10 @@ fn Basket.remove_spare(edit self, part: Size, packs: Packs) -> Bool {
   claim has_same_terms(@order, old @order)
 
   var spare = packs
-  if edit @gauge is some(gauge) {
-    gauge.follow(@forecast.stock)
+  if edit @tracker is some(tracker) {
+    tracker.follow(@forecast.stock)
     line = @order.lines[part]
-    while not gauge.try_stock(part, line.stock() - spare * line.supply.pack_size) {
+    while not tracker.try_stock(part, line.stock() - spare * line.supply.pack_size) {
       if spare <= 1 { return false }
       spare /= 2
     }
@@ -269,8 +270,8 @@ pub fn Basket.fill_to_goals(
   var offers = Offers {}, stakes = own_stakes.times([])
   var weights = @forecast.machine_weights.map(_ => 0.0)
   while not @meets_goals() {
-    gauge = @gauge else panic("only goals can be missed")
-    wanted = gauge.priorities().map(priority => priority * goal_urgency)
+    tracker = @tracker else panic("only goals can be missed")
+    wanted = tracker.priorities().map(priority => priority * goal_urgency)
     if wanted != weights {
       // The offers so far can be kept only if they've all got worse.
       for machine, weight in wanted {

@@ -77,8 +77,8 @@ fn Candidate.with_one_less(self, part: Size, tariff: Tariff) -> Candidate? {
 
 const exchange_effort = 1_000_000
 
-// Each exchange tries every part on the gauge too, at all the checkpoints and for each machine that
-// shares it. Turns doesn't count that, so it's given less.
+// Each exchange tries every part on the tracker too, at all the checkpoints and for each machine
+// that shares it. Turns doesn't count that, so it's given less.
 fn effort_for(needs: Demand) -> Int {
   sharing = max(1, needs.parts.sum(part => part.machines.size) / needs.parts.size)
   exchange_effort * needs.checkpoints.size / (full_intervals + 1) / sharing

@@ -5,7 +5,7 @@
 // Each round adds or removes a pack of a drawn part, and leaves the other parts to make up for it.
 // Every order that's looked at on the way is a candidate.
 import random { Rng }
-import ./appraiser { Appraiser }
+import ./forecast_cache { ForecastCache }
 import ./basket { Tariff, least_gain }
 import ./goal { Figures, Goal, Goals }
 import ./mine { Mine }
@@ -71,13 +71,13 @@ type Seesaw {
   // far.
   load_bars: Bars,
   downtime_bars: Bars,
-  appraiser: Appraiser,
+  cache: ForecastCache,
   rng: Rng,
   best: Trial? = none,
   rounds_in_vain: Int = 0,
 }
 
-// See Appraiser.work. This takes about half a second, in which a mine of hundreds of parts gets
+// See ForecastCache.work. This takes about half a second, in which a mine of hundreds of parts gets
 // almost nowhere. It loses less by that, since one pack is a small share of its order.
 const effort = 4_000_000
 
@@ -89,11 +89,11 @@ fn patience(mine: Mine) -> Int {
 const swings_in_round = 4
 const moves_in_swing = 6
 
-fn Seesaw.has_time(self) -> Bool { @appraiser.work < effort }
+fn Seesaw.has_time(self) -> Bool { @cache.work < effort }
 
 // Forecasts an order, and keeps it if it's the best so far.
 fn Seesaw.look_at(edit self, take order: Order) -> Trial {
-  trial = Trial { figures: @appraiser.figures(order.stock()), order }
+  trial = Trial { figures: @cache.figures(order.stock()), order }
   if @best is some(best) and not trial.beats(best, @aim) { return trial }
   if not trial.order.total.is_within(@limits) or not @goals.are_met(trial.figures) { return trial }
   match @aim {
@@ -203,7 +203,7 @@ pub fn best_order(mine: Mine, goals: Goals, aim: Aim, limits: Load, take start: 
       heights: [most_downtime(goals.target)] + goals.floors.map(most_downtime),
       weights: [1.0] + goals.floors.map(floor => if floor is none { 0.0 } else { 0.3 }),
     },
-    appraiser: Appraiser(mine, start.stock()),
+    cache: ForecastCache(mine, start.stock()),
     rng: random.new(1),  // The seed is fixed, so that the same files give the same report.
   }
 

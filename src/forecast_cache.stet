@@ -1,5 +1,6 @@
-// Forecasts many orders that are much alike, far more quickly than one by one. A part's prospects
-// depend only on its own stock and on that of the parts inside it, so each is worked out once.
+// Forecasts the many similar orders that the seesaw looks at, far more quickly than one by one. A
+// part's prospects depend only on its own stock and on that of the parts inside it, so each is
+// worked out once and remembered.
 import math
 import ./effort
 import ./forecast { Forecast, full_intervals }
@@ -15,13 +16,13 @@ data Fitted {
   chances: Map<List<Int>, List<List<F64>>> = Map(),
 }
 
-pub type Appraiser {
+pub type ForecastCache {
   pub readonly work: Int = 0,  // so far, counted roughly in Covers
   forecast: Forecast,
   fitted: List<Fitted>,
 }
 
-pub fn Appraiser.new(mine: Mine, stock: [Int]) -> Appraiser {
+pub fn ForecastCache.new(mine: Mine, stock: [Int]) -> ForecastCache {
   forecast = Forecast(mine, full_intervals, stock)
   var fitted = List.filled_by(mine.parts.size, part => Fitted { part, contents: [] })
   for inner in mine.bottom_up {
@@ -29,11 +30,11 @@ pub fn Appraiser.new(mine: Mine, stock: [Int]) -> Appraiser {
   }
 
   fitted.retain(entry => not forecast.demand.parts[entry.part].machines.is_empty())
-  Appraiser { forecast, fitted }
+  ForecastCache { forecast, fitted }
 }
 
 // The last digits can differ from a fresh forecast's.
-pub fn Appraiser.figures(edit self, stock: [Int]) -> Figures {
+pub fn ForecastCache.figures(edit self, stock: [Int]) -> Figures {
   year = @forecast.demand.checkpoints.map(checkpoint => checkpoint.weight)
   var running = List.filled(@forecast.machine_weights.size, year)
   for edit entry in @fitted {

@@ -1,11 +1,12 @@
-// Tells a search whether its order meets the goals, after every pack. It keeps a full forecast of
-// its own, since that's what goals are judged by, and a large mine's search has a coarser one.
+// Follows one basket as it changes, and says after every pack whether it meets the goals. It keeps
+// a full forecast of its own, since that's what goals are judged by, and a large mine's search has
+// a coarser one.
 import math
 import ./forecast { Forecast, Outlook, full_intervals }
 import ./goal { Figures, Goals }
 import ./mine { Mine }
 
-pub type Gauge {
+pub type GoalTracker {
   pub readonly goals: Goals,
   // These are running totals, so their last digits can differ from a fresh forecast's.
   pub readonly figures: Figures,
@@ -13,15 +14,15 @@ pub type Gauge {
   forecast: Forecast,
 }
 
-pub fn Gauge.new(mine: Mine, take goals: Goals, stock: [Int]) -> Gauge {
+pub fn GoalTracker.new(mine: Mine, take goals: Goals, stock: [Int]) -> GoalTracker {
   forecast = Forecast(mine, full_intervals, stock)
-  Gauge { goals, figures: forecast.figures(), losses: forecast.machine_losses(), forecast }
+  GoalTracker { goals, figures: forecast.figures(), losses: forecast.machine_losses(), forecast }
 }
 
-pub fn Gauge.is_met(self) -> Bool { @goals.are_met(@figures) }
+pub fn GoalTracker.is_met(self) -> Bool { @goals.are_met(@figures) }
 
 // How much each kind of machine counts toward the goals that are still missed. Floors come first.
-pub fn Gauge.priorities(self) -> List<F64> {
+pub fn GoalTracker.priorities(self) -> List<F64> {
   if @goals.floors_are_met(@figures) { return @forecast.machine_weights }
   List.filled_by(@goals.floors.size, machine => {
     if goal.is_met(@goals.floors[machine], @figures.machines[machine]) { 0.0 } else { 1.0 }
@@ -29,7 +30,7 @@ pub fn Gauge.priorities(self) -> List<F64> {
 }
 
 // Counts the change from a part's outlooks `before` to its present ones, `times` over.
-fn Gauge.tally(edit self, part: Size, before: [Outlook], times: F64) {
+fn GoalTracker.tally(edit self, part: Size, before: [Outlook], times: F64) {
   var touched = Set<Size>()
   for position, changed in @forecast.affected[part] {
     for index, user in @forecast.demand.parts[changed].machines {
@@ -48,7 +49,7 @@ fn Gauge.tally(edit self, part: Size, before: [Outlook], times: F64) {
 }
 
 // Brings the figures up to date with this stock.
-pub fn Gauge.follow(edit self, stock: [Int]) {
+pub fn GoalTracker.follow(edit self, stock: [Int]) {
   var changed = List<Size>()
   for part, pieces in stock {
     if pieces != @forecast.stock[part] { changed.push(part) }
@@ -68,7 +69,7 @@ pub fn Gauge.follow(edit self, stock: [Int]) {
 }
 
 // Changes a part's stock, unless a goal would then be missed. Returns whether it did.
-pub fn Gauge.try_stock(edit self, part: Size, stock: Int) -> Bool {
+pub fn GoalTracker.try_stock(edit self, part: Size, stock: Int) -> Bool {
   stock_before = @forecast.stock[part]
   before = @forecast.set_stock(part, stock)
   @tally(part, before, times: 1)

@@ -4,9 +4,11 @@ import ./forecast { Forecast }
 import ./goal_tracker { GoalTracker }
 import ./goal { Goals }
 import ./mine { Mine }
+import ./offers { Offer, Offers }
 import ./order { Load, Order, Packs, Price, Weight, has_same_terms, landed }
 import ./pipeline { Moments }
 import ./stakes { Stakes }
+import ./tariff { Tariff }
 
 // Packs that add less than a second of running time a year aren't worth shipping.
 pub const least_gain = 1.0 / (365 * 24 * 3600)
@@ -17,9 +19,6 @@ const goal_urgency = 1000.0
 // The part of the way to a part's expected need that's covered in one step.
 const stride_fraction = 1.0 / 16
 const widest_stride_fraction = 0.5
-
-// Offers whose values are this close are taken in any order.
-const near_tie = 0.05
 
 pub type Basket {
   pub readonly order: Order,
@@ -71,63 +70,6 @@ pub fn Basket.judged_availability(edit self) -> F64 {
   edit tracker = @tracker else return @forecast.availability()
   tracker.follow(@forecast.stock)
   tracker.figures.mine
-}
-
-// Puts money and weight on one scale.
-pub data Tariff { per_price: F64, per_kilogram: F64 }
-
-// `money_share` is from 0, where only weight counts, to 1, where only money does.
-pub fn Tariff.new(room: Load, money_share: F64) -> Tariff {
-  Tariff {
-    per_price: money_share / F64(max(room.price, 0.01)),
-    per_kilogram: (1 - money_share) / F64(max(room.weight, 0.001)),
-  }
-}
-
-pub fn Tariff.cost(self, load: Load) -> F64 {
-  @per_price * F64(load.price) + @per_kilogram * F64(load.weight)
-}
-
-// Some packs of a part, and the availability that they're worth for each unit of their cost.
-data Offer { part: Size, packs: Packs, value: F64 }
-
-fn is_better(a: Offer, b: Offer) -> Bool { (a.value, b.part) > (b.value, a.part) }
-
-// The latest offer for each part, best first. The heap keeps earlier ones until they come up.
-type Offers {
-  heap: Heap<Offer> = Heap(),
-  latest: Map<Size, Offer> = Map(),
-  stale: List<Size> = [],          // the parts whose offers to add may have got better
-  doubts: Map<Size, Int> = Map(),  // how often each part's offer has been doubted
-}
-
-fn Offers.put(edit self, offer: Offer) {
-  @latest[offer.part] = offer
-  @heap.push(offer, is_better)
-}
-
-// Makes a part's offer stale, once in so many calls.
-fn Offers.doubt(edit self, part: Size, once_in: Int) {
-  edit doubts = @doubts.get_or_insert(part, 0)
-  doubts += 1
-  if doubts % once_in == 0 { @stale.push(part) }
-}
-
-fn Offers.best(edit self) -> Offer? {
-  while @heap.peek() is some(offer) and @latest.get(offer.part) != offer { @heap.pop(is_better) }
-  @heap.peek()
-}
-
-// Removes the best offer, and returns its part.
-fn Offers.next_part(edit self) -> Size? {
-  offer = try @best()
-  _ = @latest.swap_remove(offer.part)
-  offer.part
-}
-
-// A near tie counts. Otherwise each purchase would have all its look-alikes valued again.
-fn Offers.would_lead(edit self, offer: Offer) -> Bool {
-  not (@best() is some(best) and best.value > offer.value + offer.value.abs() * near_tie)
 }
 
 // The pieces of a part that will be out of use at the end of the year.
@@ -227,12 +169,7 @@ fn Basket.add_best(
   claim has_same_terms(@order, old @order)
 
   loop {
-    // A purchase can make any part worth buying that wasn't before, so the last look is at all.
-    if offers.best() is none {
-      offers.stale = List.filled_by(@order.lines.size, part => Size(part))
-    }
-
-    for part in replace(edit offers.stale, []) {
+    for part in offers.take_stale(@order.lines.size) {
       if part != except and @offer_to_add(part, stakes, tariff) is some(offer) { offers.put(offer) }
     }
 
@@ -253,7 +190,7 @@ fn Basket.add_best(
 pub fn Basket.fill(edit self, stakes: Stakes, tariff: Tariff, except: Size? = none) {
   claim has_same_terms(@order, old @order)
 
-  var offers = Offers {}
+  var offers = Offers()
   while @add_best(edit offers, stakes, tariff, except) {}
 }
 
@@ -267,7 +204,7 @@ pub fn Basket.fill_to_goals(
 ) -> Bool {
   claim has_same_terms(@order, old @order)
 
-  var offers = Offers {}, stakes = own_stakes.times([])
+  var offers = Offers(), stakes = own_stakes.times([])
   var weights = @forecast.machine_weights.map(_ => 0.0)
   while not @meets_goals() {
     tracker = @tracker else panic("only goals can be missed")
@@ -275,7 +212,7 @@ pub fn Basket.fill_to_goals(
     if wanted != weights {
       // The offers so far can be kept only if they've all got worse.
       for machine, weight in wanted {
-        if weight > weights[machine] { offers = Offers {} }
+        if weight > weights[machine] { offers = Offers() }
       }
 
       stakes = own_stakes.times(wanted)
@@ -348,7 +285,7 @@ fn Basket.shrink(edit self, cut: Cut, except: Size? = none) {
 
   if cut.excess(@order) <= 0 { return }
   stakes = Stakes(@forecast, :whole_mine, :as_forecast)
-  var offers = Offers {}
+  var offers = Offers()
   for part in 0..@order.lines.size {
     if part == except { continue }
     if @offer_to_remove(part, stakes, cut) is some(offer) { offers.put(offer) }

@@ -1,6 +1,6 @@
 // Looks for the cheapest order that meets some goals, by filling up to them several times over,
 // and then trying exchanges and the seesaw on the best.
-import ./basket { Basket, Surplus, Tariff, least_gain }
+import ./basket { Basket, Surplus, least_gain }
 import ./demand { Demand }
 import ./effort
 import ./forecast { full_intervals }
@@ -11,6 +11,7 @@ import ./rationing { Rationing, ration_tolerance, stopped_share }
 import ./search { Turns }
 import ./seesaw
 import ./stakes { Stakes }
+import ./tariff { Tariff }
 
 const by_price = Tariff { per_price: 1, per_kilogram: 0 }
 

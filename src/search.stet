@@ -1,6 +1,6 @@
 // Chooses the order, by filling it several times over, rationing it if supplies run out, and then
 // trying exchanges on the best.
-import ./basket { Basket, Surplus, Tariff, least_gain }
+import ./basket { Basket, Surplus, least_gain }
 import ./demand { TooManyFailures }
 import ./effort { intervals_for }
 import ./goal { Goals }
@@ -9,6 +9,7 @@ import ./order { Load, Order, Price, Refusal, has_same_terms, minimums_fit, no_l
 import ./rationing { Rationing, ration_tolerance, stopped_share }
 import ./seesaw
 import ./stakes { Stakes }
+import ./tariff { Tariff }
 
 // How far each round moves the balance between money and weight, in both directions.
 const balance_steps = [0.5, 0.25, 0.125, 0.0625, 0.03125]

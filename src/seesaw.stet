@@ -6,10 +6,11 @@
 // Every order that's looked at on the way is a candidate.
 import random { Rng }
 import ./forecast_cache { ForecastCache }
-import ./basket { Tariff, least_gain }
+import ./basket { least_gain }
 import ./goal { Figures, Goal, Goals }
 import ./mine { Mine }
 import ./order { Load, Order, no_limits }
+import ./tariff { Tariff }
 
 pub type Aim = cheapest | most_available
 

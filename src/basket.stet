@@ -1,8 +1,9 @@
 // An order and its forecast, changed together, a few packs at a time.
 import graph
+import ./effort
 import ./forecast { Forecast }
-import ./goal_tracker { GoalTracker }
 import ./goal { Goals }
+import ./goal_tracker { GoalTracker }
 import ./mine { Mine }
 import ./offers { Offer, Offers }
 import ./order { Load, Order, Packs, Price, Weight, has_same_terms, landed }
@@ -24,7 +25,7 @@ pub type Basket {
   pub readonly order: Order,
   pub readonly forecast: Forecast,
   // if there are goals. It only catches up with the stock when it's read.
-  tracker: GoalTracker? = none,
+  tracker: GoalTracker?,
 }
   claim @forecast.stock.size == @order.lines.size
   // This is about each method, since squeeze_in puts the forecast a pack ahead while it works.
@@ -39,20 +40,22 @@ spec fn is_counted(basket: Basket, part: Int) -> Bool {
   basket.forecast.stock[part] == landed(basket.order.lines[part])
 }
 
+// Only `remove` ever takes away a pack that one of the goals needs.
+pub fn Basket.new(mine: Mine, take order: Order, goals: Goals = Goals {}) -> Basket {
+  Basket.with_intervals(mine, order, goals, effort.intervals_for(mine))
+}
+
 // `intervals` is how finely the forecast divides the year.
-pub fn Basket.new(mine: Mine, take order: Order, intervals: Int) -> Basket {
+fn Basket.with_intervals(mine: Mine, take order: Order, goals: Goals, intervals: Int) -> Basket {
+  claim if succeeds { result.order == old order }
   claim if succeeds {
     every part in 0..result.order.lines.size { is_counted(result, part) }
   }
 
-  Basket { forecast: Forecast(mine, intervals, order.stock()), order }
-}
-
-// From now on, only `remove` takes away a pack that one of these goals needs.
-pub fn Basket.set_goals(edit self, mine: Mine, goals: Goals) {
-  claim @order == old @order
-
-  @tracker = if goals.is_empty() { none } else { some(GoalTracker(mine, goals, @forecast.stock)) }
+  stock = order.stock()
+  forecast = Forecast(mine, intervals, stock)
+  tracker = if goals.is_empty() { none } else { some(GoalTracker(mine, goals, stock)) }
+  Basket { order, forecast, tracker }
 }
 
 pub fn Basket.meets_goals(edit self) -> Bool {

@@ -1,6 +1,12 @@
 import ./goal { Goal }
 import ./samples { floors_header, mine_of }
 
+// Its forecast has only 13 checkpoints, as a large mine's does.
+fn coarse_basket(mine: Mine, goals: Goals, limits: Load) -> Basket {
+  essentials = Order.of_essentials(mine.parts.map(part => part.supply), limits)
+  Basket.with_intervals(mine, essentials, goals, 12)
+}
+
 // The generator counts for nothing in the mine's availability, but it has a floor.
 fn basket_for(target: Goal?, budget: Price) -> Basket {
   mine = mine_of(
@@ -10,10 +16,7 @@ fn basket_for(target: Goal?, budget: Price) -> Basket {
     floors_header,
   )
 
-  limits = Load { price: budget, weight: 1000 }
-  var basket = Basket(mine, Order.of_essentials(mine.parts.map(part => part.supply), limits), 12)
-  basket.set_goals(mine, Goals(mine, target))
-  basket
+  coarse_basket(mine, Goals(mine, target), Load { price: budget, weight: 1000 })
 }
 
 fn Basket.packs(self) -> List<Int> { @order.lines.map(line => Int(line.packs)) }
@@ -37,8 +40,7 @@ test "filling to the goals serves floors first, whatever the importance, and sto
 test "nothing is squeezed out for a part that's at its cap" {
   var mine = mine_of(["Truck,1,"], ["Tire,1,100,1,,,,", "Belt,1,100,1,,,,"], ["Truck,Tire,1,3"])
   mine.parts[0].supply.cap = 0
-  limits = Load { price: 100, weight: 1 }
-  var basket = Basket(mine, Order.of_essentials(mine.parts.map(part => part.supply), limits), 12)
+  var basket = coarse_basket(mine, Goals {}, Load { price: 100, weight: 1 })
   basket.add(1, 1)
   expect not basket.squeeze_in(0, :useful) and basket.packs() == [0, 1]
 }

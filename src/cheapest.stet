@@ -2,7 +2,6 @@
 // and then trying exchanges and the seesaw on the best.
 import ./basket { Basket, Surplus, least_gain }
 import ./demand { Demand }
-import ./effort
 import ./forecast { full_intervals }
 import ./goal { Goal, Goals }
 import ./mine { Mine }
@@ -111,9 +110,8 @@ fn Candidate.improve_by_exchanges(edit self, tariff: Tariff) {
 }
 
 fn unlimited_basket(mine: Mine, goals: Goals, order: Order) -> Basket {
-  var basket = Basket(mine, order, effort.intervals_for(mine))
+  var basket = Basket(mine, order, goals)
   basket.set_limits(no_limits)
-  basket.set_goals(mine, goals)
   basket
 }
 

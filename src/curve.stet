@@ -4,7 +4,6 @@
 // curve's last point, and not always the search's.
 import ./basket { Basket, Surplus }
 import ./demand { TooManyFailures }
-import ./effort
 import ./forecast { Forecast, full_intervals }
 import ./goal { Figures, Goals, keeps_floors, reaches }
 import ./mine { Mine }
@@ -176,10 +175,8 @@ pub fn between(mine: Mine, goals: Goals, least: Order, order: Order) -> Curve
 
   var forecast = Forecast(mine, full_intervals, order.stock())
   var points: List<Point> = [Point { order, figures: forecast.figures() }]
-  var basket = Basket(mine, order, effort.intervals_for(mine))
-  var bare = Basket(mine, least, effort.intervals_for(mine))
-  basket.set_goals(mine, goals.without_target())
-  bare.set_goals(mine, goals.without_target())
+  floors = goals.without_target()
+  var basket = Basket(mine, order, floors), bare = Basket(mine, least, floors)
   for step in reverse 0..steps {
     invariant has_same_terms(basket.order, order)
     invariant every point in points { has_same_terms(point.order, order) }

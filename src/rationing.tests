@@ -1,11 +1,10 @@
-import ./forecast { full_intervals }
 import ./mine { Mine }
 import ./order { Load, Order, Price }
 import ./samples { mine_of, with_caps }
 
 fn rationing_for(mine: Mine, price: Price) -> Rationing {
   order = Order.of_essentials(mine.parts.map(part => part.supply), Load { price, weight: 1 })
-  Rationing(Basket(mine, order, full_intervals))
+  Rationing(Basket(mine, order))
 }
 
 test "the machine that's cheaper to run is supplied first, counting the parts inside its parts" {
@@ -39,7 +38,7 @@ test "a machine gets its first runs, however dear they are and however low the a
   )
 
   order = Order.of_essentials(mine.parts.map(part => part.supply), Load { price: 2500, weight: 1 })
-  rationing = Rationing(Basket(mine, order, full_intervals), first_runs: [49, 0])
+  rationing = Rationing(Basket(mine, order), first_runs: [49, 0])
   expect rationing.runs_for(0) == [49, 0] and rationing.runs_for(0.5) == [49, 49]
 }
 

@@ -2,7 +2,7 @@
 // trying exchanges on the best.
 import ./basket { Basket, Surplus, least_gain }
 import ./demand { TooManyFailures }
-import ./effort { intervals_for }
+import ./effort
 import ./goal { Goals }
 import ./mine { Mine }
 import ./order { Load, Order, Price, Refusal, has_same_terms, minimums_fit, no_limits }
@@ -190,7 +190,7 @@ fn tidy(edit basket: Basket, tariff: Tariff) {
 pub fn most_available(mine: Mine, essentials: Order) -> Order {
   claim if succeeds { has_same_terms(result, essentials) }
 
-  var best = best_fill(Basket(mine, essentials, intervals_for(mine)))
+  var best = best_fill(Basket(mine, essentials))
   tariff = Tariff(essentials.room(), best.money_share)
   improve_by_exchanges(edit best.basket, tariff)
   tidy(edit best.basket, tariff)
@@ -234,17 +234,14 @@ pub fn choose_above_floors(mine: Mine, floors: Goals, least: Order, plain: Order
   proved require has_same_terms(plain, least)
   claim if succeeds { has_same_terms(result, least) }
 
-  var best = Basket(mine, least, intervals_for(mine))
-  best.set_goals(mine, floors)
-  var other = Basket(mine, plain, intervals_for(mine))
-  other.set_goals(mine, floors)
+  var best = Basket(mine, least, floors)
 
   // Even the first may need raising, since a subpart can lower the forecast of a machine that's
   // short of its assembly.
   filled = best_fill(best)
   tariff = Tariff(least.room(), filled.money_share)
   stakes = Stakes(best.forecast, :each_machine, :as_forecast)
-  for basket in [filled.basket, other] {
+  for basket in [filled.basket, Basket(mine, plain, floors)] {
     raised = raised_to_floors(basket, stakes, tariff) else continue
     if raised.forecast.availability() > best.forecast.availability() { best = raised }
   }
@@ -252,8 +249,7 @@ pub fn choose_above_floors(mine: Mine, floors: Goals, least: Order, plain: Order
   improve_by_exchanges(edit best, tariff)
   if seesaw.best_order(mine, floors, :most_available, least.limits, best.order) is some(found)
       and least.with_packs_of(found) is some(order) {
-    best = Basket(mine, order, intervals_for(mine))
-    best.set_goals(mine, floors)
+    best = Basket(mine, order, floors)
   }
 
   var tidied = copy best

@@ -5,8 +5,8 @@
 // Each round adds or removes a pack of a drawn part, and leaves the other parts to make up for it.
 // Every order that's looked at on the way is a candidate.
 import random { Rng }
-import ./forecast_cache { ForecastCache }
 import ./basket { least_gain }
+import ./forecast_cache { ForecastCache }
 import ./goal { Figures, Goal, Goals }
 import ./mine { Mine }
 import ./order { Load, Order, no_limits }

@@ -6,7 +6,7 @@ import ./goal { Goals }
 import ./goal_tracker { GoalTracker }
 import ./mine { Mine }
 import ./offers { Offer, Offers }
-import ./order { Load, Order, Packs, Price, Weight, has_same_terms, landed }
+import ./order { Load, Order, Packs, Weight, has_same_parts, has_same_terms, landed }
 import ./pipeline { Moments }
 import ./stakes { Stakes }
 import ./tariff { Tariff }
@@ -136,12 +136,6 @@ fn Basket.remove_spare(edit self, part: Size, packs: Packs) -> Bool {
 
   @remove(part, spare)
   true
-}
-
-pub fn Basket.set_budget(edit self, budget: Price) {
-  require @order.total.price <= budget
-
-  @order.set_budget(budget)
 }
 
 pub fn Basket.set_limits(edit self, limits: Load) {
@@ -310,7 +304,7 @@ pub fn Basket.trim(edit self, allowance: Weight) {
 }
 
 // Removes packs until the order is within `target`. Returns false if too few can go.
-pub fn Basket.shrink_to(edit self, target: Load, surplus: Surplus, except: Size? = none) -> Bool {
+fn Basket.shrink_to(edit self, target: Load, surplus: Surplus, except: Size? = none) -> Bool {
   claim has_same_terms(@order, old @order) and result == @order.total.is_within(target)
 
   for resource in Resource.all { @shrink(Cut { resource, target, surplus }, except) }
@@ -337,23 +331,13 @@ pub fn Basket.squeeze_in(edit self, part: Size, surplus: Surplus) -> Bool {
   @order.lines[part].packs > line.packs
 }
 
-// Spends what's left of a lower budget. The order keeps its own limits.
-pub fn Basket.fill_within(edit self, budget: Price, stakes: Stakes, money_share: F64) {
-  require @order.total.price <= budget
-  claim has_same_terms(@order, old @order) and @order.total.price <= budget
+// Removes packs to fit other limits, and then keeps to those. Returns false if the minimums and the
+// goals can't spare enough.
+pub fn Basket.cut_to(edit self, limits: Load, surplus: Surplus) -> Bool {
+  claim has_same_parts(@order, old @order) and result == @order.total.is_within(limits)
+  claim @order.limits == if result { limits } else { old @order.limits }
 
-  given = @order.limits.price
-  @order.set_budget(budget)
-  @fill(stakes, Tariff(@order.room(), money_share))
-  @order.set_budget(given)
-}
-
-// Removes packs to meet a lower budget, and spends what's left of it. Returns false if the minimums
-// and the goals can't spare enough.
-pub fn Basket.cut_to(edit self, budget: Price, surplus: Surplus) -> Bool {
-  claim has_same_terms(@order, old @order) and result == (@order.total.price <= budget)
-
-  if not @shrink_to(Load { ..@order.limits, price: budget }, surplus) { return false }
-  @fill_within(budget, Stakes(@forecast, :whole_mine, :as_forecast), money_share: 1)
+  if not @shrink_to(limits, surplus) { return false }
+  @set_limits(limits)
   true
 }

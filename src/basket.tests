@@ -1,4 +1,5 @@
 import ./goal { Goal }
+import ./order { Price }
 import ./samples { floors_header, mine_of }
 
 // Its forecast has only 13 checkpoints, as a large mine's does.
@@ -53,6 +54,6 @@ test "a pack that a goal needs isn't trimmed, tidied away or squeezed out" {
   expect basket.packs() == [3, 2]
 
   basket.remove_needless(Stakes(basket.forecast, :whole_mine, :as_forecast))
-  basket.set_budget(500)
+  basket.set_limits(Load { price: 500, weight: 1000 })
   expect not basket.squeeze_in(0, :useful) and basket.packs() == [3, 2]
 }

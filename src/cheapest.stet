@@ -145,7 +145,7 @@ fn rationed_stakes(start: Basket, goals: Goals, budget: Price, margin: F64) -> S
   })
 
   var basket = copy start
-  basket.set_budget(budget)
+  basket.set_limits(Load { ..start.order.limits, price: budget })
   runs = Rationing(basket, floor_runs).runs_for(aim_for(goals.target, margin))
   Stakes(start.forecast, :each_machine, :at_least(runs))
 }

@@ -7,9 +7,10 @@ import ./demand { TooManyFailures }
 import ./forecast { Forecast, full_intervals }
 import ./goal { Figures, Goals, keeps_floors, reaches }
 import ./mine { Mine }
-import ./order { Load, Order, Price, has_same_terms, minimums_fit_if_any_order_does }
+import ./order { Load, Order, has_same_parts, has_same_terms, minimums_fit_if_any_order_does }
 import ./search
 import ./stakes { Stakes }
+import ./tariff { Tariff }
 
 const steps = 10
 
@@ -111,29 +112,33 @@ fn eligible(candidates: [Point], goals: Goals) -> List<Point> {
   points
 }
 
-// The best order found for a budget between what `least` and `above` cost. Both meet the floors.
-fn cut_back(above: Basket, least: Basket, budget: Price) -> Basket {
-  proved require has_same_terms(above.order, least.order)
-  require least.order.total.price <= budget
-  claim has_same_terms(result.order, least.order) and result.order.total.price <= budget
+// The best order found within the limits of `least`, whose budget is below what `above` costs. Both
+// meet the floors.
+fn cut_back(above: Basket, least: Basket) -> Basket {
+  proved require has_same_parts(above.order, least.order)
+  claim has_same_terms(result.order, least.order)
 
   var options = List<Basket>()
   for surplus in Surplus.all {
     var basket = copy above
-    if basket.cut_to(budget, surplus) and basket.meets_goals() { options.push(basket) }
+    if not basket.cut_to(least.order.limits, surplus) { continue }
+    stakes = Stakes(basket.forecast, :whole_mine, :as_forecast)
+    basket.fill(stakes, Tariff(basket.order.room(), money_share: 1))
+    if basket.meets_goals() { options.push(basket) }
   }
 
   // A dearer order can meet a floor with other packs than the cheapest does, and a cut can't change
   // those.
   if least.order.lines.any(line => line.optional_packs() > 0) {
     var basket = copy least
-    basket.fill_within(budget, Stakes(above.forecast, :whole_mine, :as_forecast), money_share: 0.5)
+    stakes = Stakes(above.forecast, :whole_mine, :as_forecast)
+    basket.fill(stakes, Tariff(basket.order.room(), money_share: 0.5))
     if basket.meets_goals() { options.push(basket) }
   }
 
   best = options.max_by(basket => basket.forecast.availability()) else least
-  var rationed = search.rationed_within(least, budget, rival: best) else return best
-  if rationed.meets_goals() { rationed } else { best }
+  var rationed = search.rationed(least, rival: best) else return best
+  if rationed.basket.meets_goals() { rationed.basket } else { best }
 }
 
 // The essential minimums alone, for the same parts and limits.
@@ -178,7 +183,7 @@ pub fn between(mine: Mine, goals: Goals, least: Order, order: Order) -> Curve
   floors = goals.without_target()
   var basket = Basket(mine, order, floors), bare = Basket(mine, least, floors)
   for step in reverse 0..steps {
-    invariant has_same_terms(basket.order, order)
+    invariant has_same_parts(basket.order, order) and has_same_parts(bare.order, order)
     invariant every point in points { has_same_terms(point.order, order) }
 
     // Each point is cheaper than the one before, and the basket holds the last.
@@ -191,9 +196,11 @@ pub fn between(mine: Mine, goals: Goals, least: Order, order: Order) -> Curve
       else panic("a share is no more than the whole")
     budget = least.total.price + extra
     if basket.order.total.price <= budget { continue }
-    basket = cut_back(basket, bare, budget)
-    forecast.restock(basket.order.stock())
-    points.push(Point { order: basket.order, figures: forecast.figures() })
+    bare.set_limits(Load { ..order.limits, price: budget })
+    basket = cut_back(basket, bare)
+    cheaper = order.with_packs_of(basket.order) else panic("a lower budget is within the limits")
+    forecast.restock(cheaper.stock())
+    points.push(Point { order: cheaper, figures: forecast.figures() })
   }
 
   candidates = eligible(points.reversed(), goals)

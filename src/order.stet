@@ -86,11 +86,14 @@ pub type Order {
   claim every line in @lines { meets_minimum(line) }
   claim every line in @lines { can_deliver(line.supply, line.packs) }
 
-// Whether two orders are for the same parts and limits, whatever their quantities.
+// Whether two orders are for the same parts, whatever their quantities.
+pub spec fn has_same_parts(a: Order, b: Order) -> Bool {
+  a.lines.size == b.lines.size and every at, line in a.lines { line.supply == b.lines[at].supply }
+}
+
+// The same, and within the same limits.
 pub spec fn has_same_terms(a: Order, b: Order) -> Bool {
-  a.limits == b.limits
-    and a.lines.size == b.lines.size
-    and every at, line in a.lines { line.supply == b.lines[at].supply }
+  a.limits == b.limits and has_same_parts(a, b)
 }
 
 spec fn packs_lacking(supply: Supply) -> Int {
@@ -166,13 +169,6 @@ pub fn Order.stock(self) -> List<Int> {
   claim result == @lines.map(line => landed(line))
 
   @lines.map(line => line.stock())
-}
-
-pub fn Order.set_budget(edit self, budget: Price) {
-  require @total.price <= budget
-  claim @limits == Load { ..old @limits, price: budget } and @lines == old @lines
-
-  @limits.price = budget
 }
 
 pub fn Order.set_limits(edit self, limits: Load) {

@@ -5,7 +5,7 @@ import ./demand { TooManyFailures }
 import ./effort
 import ./goal { Goals }
 import ./mine { Mine }
-import ./order { Load, Order, Price, Refusal, has_same_terms, minimums_fit, no_limits }
+import ./order { Load, Order, Refusal, has_same_terms, minimums_fit, no_limits }
 import ./rationing { Rationing, ration_tolerance, stopped_share }
 import ./seesaw
 import ./stakes { Stakes }
@@ -15,7 +15,7 @@ import ./tariff { Tariff }
 const balance_steps = [0.5, 0.25, 0.125, 0.0625, 0.03125]
 
 // A filled basket, and the balance between money and weight that led to it. See Tariff.new.
-data Attempt { basket: Basket, money_share: F64, availability: F64 }
+pub data Attempt { basket: Basket, money_share: F64, availability: F64 }
 
 fn Attempt.new(start: Basket, stakes: Stakes, money_share: F64) -> Attempt {
   claim has_same_terms(result.basket.order, start.order)
@@ -48,7 +48,7 @@ fn balanced(start: Basket, take first: Attempt) -> Attempt {
 // Those rounds never buy for the days after the best order so far has stopped a machine. So if
 // `rival` stops any, this fills `start` to keep the machines running for a chosen share of the
 // year, and looks for the largest share that's met. Returns none if that doesn't beat the rival.
-fn rationed(start: Basket, rival: Basket) -> Attempt? {
+pub fn rationed(start: Basket, rival: Basket) -> Attempt? {
   claim if result is some(attempt) { has_same_terms(attempt.basket.order, start.order) }
 
   if stopped_share(rival.forecast) < ration_tolerance { return none }
@@ -78,21 +78,6 @@ fn best_fill(start: Basket) -> Attempt {
 
   best = balanced(start, Attempt(start, Stakes(start.forecast, :whole_mine, :always), 0.5))
   if rationed(start, best.basket) is some(better) { balanced(start, better) } else { best }
-}
-
-// A rationed order within a lower budget, if one beats `rival`. It keeps the limits of
-// `essentials`.
-pub fn rationed_within(essentials: Basket, budget: Price, rival: Basket) -> Basket? {
-  require essentials.order.total.price <= budget <= essentials.order.limits.price
-  claim if result is some(basket) {
-    has_same_terms(basket.order, essentials.order) and basket.order.total.price <= budget
-  }
-
-  var start = copy essentials
-  start.set_budget(budget)
-  var basket = (try rationed(start, rival)).basket
-  basket.set_budget(essentials.order.limits.price)
-  basket
 }
 
 // Makes room for one more pack of a part, and spends what's left over. Returns none if it can't
@@ -219,11 +204,10 @@ fn raised_to_floors(take basket: Basket, own_stakes: Stakes, tariff: Tariff) -> 
 
   limits = basket.order.limits
   basket.set_limits(no_limits)
-  if not basket.reach_goals(own_stakes, tariff) or not basket.shrink_to(limits, :useful) {
+  if not basket.reach_goals(own_stakes, tariff) or not basket.cut_to(limits, :useful) {
     return none
   }
 
-  basket.set_limits(limits)
   basket.fill(Stakes(basket.forecast, :whole_mine, :as_forecast), tariff)
   if basket.meets_goals() { basket } else { none }
 }

@@ -80,10 +80,15 @@ fn Basket.need(self, part: Size) -> Moments {
   @forecast.outlooks[part].pipelines.last() else panic("a year has checkpoints")
 }
 
-// Valuing a subpart means working out each assembly above it again. This is 1 for most parts, and
-// more for one that's in many assemblies, which is then valued less often and moved in longer
-// strides.
-fn Basket.slowness(self, part: Size) -> Int { @forecast.affected[part].size.ceil_div(16) }
+// Valuing a subpart means working out each assembly above it again. It's quick enough if that's no
+// more than this many parts, counting the subpart itself.
+const quick_to_value = 16
+
+// How many times over a part exceeds that. It's 1 for most parts. One that's in many assemblies is
+// valued this much less often, and moved in strides this much longer.
+fn Basket.slowness(self, part: Size) -> Int {
+  @forecast.affected[part].size.ceil_div(quick_to_value)
+}
 
 // How many packs to move at once. It's one for most parts, and more for those that are used by the
 // hundred, until their stock is close to what they need.

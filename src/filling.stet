@@ -59,6 +59,16 @@ pub fn Basket.fill(edit self, stakes: Stakes, tariff: Tariff, except: Size? = no
   while @add_best(edit offers, stakes, tariff, except) {}
 }
 
+// How much each kind of machine counts toward the goals that are missed. Returns none if they're
+// met.
+fn Basket.goal_weights(edit self) -> List<F64>? {
+  claim @order == old @order
+
+  if @meets_goals() { return none }
+  tracker = @tracker else panic("only goals can be missed")
+  tracker.priorities().map(priority => priority * goal_urgency)
+}
+
 // Adds the packs that do most for the missed goals, until they're met. Returns false if it can't.
 // `own_stakes` are for :each_machine.
 pub fn Basket.fill_to_goals(
@@ -69,25 +79,22 @@ pub fn Basket.fill_to_goals(
 ) -> Bool {
   claim has_same_terms(@order, old @order)
 
-  var offers = Offers(), stakes = own_stakes.times([])
-  var weights = @forecast.machine_weights.map(_ => 0.0)
-  while not @meets_goals() {
-    tracker = @tracker else panic("only goals can be missed")
-    wanted = tracker.priorities().map(priority => priority * goal_urgency)
-    if wanted != weights {
-      // The offers so far can be kept only if they've all got worse.
-      for machine, weight in wanted {
-        if weight > weights[machine] { offers = Offers() }
-      }
+  var weights = @goal_weights() else return true
+  var stakes = own_stakes.times(weights), offers = Offers()
+  while @add_best(edit offers, stakes, tariff, except) {
+    wanted = @goal_weights() else return true
+    if wanted == weights { continue }
 
-      stakes = own_stakes.times(wanted)
-      weights = wanted
+    // The offers so far can be kept only if they've all got worse.
+    for machine, weight in wanted {
+      if weight > weights[machine] { offers = Offers() }
     }
 
-    if not @add_best(edit offers, stakes, tariff, except) { return false }
+    stakes = own_stakes.times(wanted)
+    weights = wanted
   }
 
-  true
+  false
 }
 
 // Stakes can be blind to a part of the year that the goals turn out to need, so this goes on to

@@ -1,13 +1,12 @@
 // Looks for the cheapest order that meets some goals, by filling up to them several times over,
 // and then trying exchanges and the seesaw on the best.
-import ./basket { Basket, Surplus, least_gain }
-import ./demand { Demand }
-import ./forecast { full_intervals }
+import ./basket { Basket, least_gain }
+import ./exchange { Turns }
 import ./goal { Goal, Goals }
 import ./mine { Mine }
 import ./order { Kilograms, Load, Money, Order, Price, Weight, has_same_terms, no_limits }
 import ./rationing { Rationing, ration_tolerance, stopped_share }
-import ./search { Turns }
+import ./search
 import ./seesaw
 import ./stakes { Stakes }
 import ./tariff { Tariff }
@@ -54,57 +53,25 @@ fn filled(start: Basket, stakes: Stakes, tariff: Tariff, allowance: Weight) -> C
   Candidate(basket, allowance)
 }
 
-fn Candidate.with_one_more(self, part: Size, surplus: Surplus) -> Candidate? {
-  var basket = copy @basket
-  if not basket.squeeze_in(part, surplus) { return none }
-  Candidate(basket, @allowance)
-}
-
-fn Candidate.with_one_less(self, part: Size, tariff: Tariff) -> Candidate? {
-  if @basket.order.lines[part].optional_packs() == 0 { return none }
-  var basket = copy @basket
-  basket.remove(part, 1)
-  if not basket.fill_to_goals(
-    Stakes(@basket.forecast, :each_machine, :as_forecast),
-    tariff,
-    except: part,
-  ) {
-    return none
-  }
-
-  Candidate(basket, @allowance)
-}
-
-const exchange_effort = 1_000_000
-
-// Each exchange tries every part on the tracker too, at all the checkpoints and for each machine
-// that shares it. Turns doesn't count that, so it's given less.
-fn effort_for(needs: Demand) -> Int {
-  sharing = max(1, needs.parts.sum(part => part.machines.size) / needs.parts.size)
-  exchange_effort * needs.checkpoints.size / (full_intervals + 1) / sharing
-}
-
 // A change by less than this share isn't worth another round. Parts that are bought by the thousand
 // would go on making them, a pack at a time.
 const least_progress = 0.0001
 
-// Filling by value often ends on a pack that's far more than the goals needed.
-fn Candidate.improve_by_exchanges(edit self, tariff: Tariff) {
+// Keeps each exchange that leaves a better candidate, once the packs that it made needless are
+// gone.
+fn Candidate.save_by_exchanges(edit self, tariff: Tariff) {
   if @basket.order.lines.all(line => line.optional_packs() == 0) { return }
-  var turns = Turns(@basket, tariff, effort_for(@basket.forecast.demand))
-  while turns.next() is some(part) {
-    exchanges = [
-      @with_one_more(part, :useful),
-      @with_one_more(part, :wasted),
-      @with_one_less(part, tariff),
-    ]
-
+  var turns = Turns(@basket, :cheapest, tariff)
+  while turns.next() is some(exchanges) {
+    options = exchanges.filter_map(
+      exchange => Candidate(try exchange.applied_to(@basket, tariff), @allowance)
+    )
     cost = tariff.cost(@basket.order.total)
     availability = @availability
-    for exchange in exchanges { @keep_better(exchange) }
+    for other in take options { @keep_better(other) }
     if (tariff.cost(@basket.order.total) - cost).abs() > cost * least_progress
         or @availability > availability + least_progress {
-      turns.note_improvement()
+      turns.note_progress()
     }
   }
 }
@@ -181,7 +148,7 @@ pub fn without_limits(mine: Mine, goals: Goals, essentials: Order) -> Order? {
     if not best.keep_better(again) { break }
   }
 
-  best.improve_by_exchanges(by_price)
+  best.save_by_exchanges(by_price)
   best.keep_better(seesawed(mine, goals, best.basket.order, no_limits.weight))
   best.basket.order
 }
@@ -232,7 +199,7 @@ pub fn within_limits(
 
   // The lifted order has had its exchanges and its seesaw already.
   if best.overweight() > 0 or best.basket.order.lines != lifted?.lines {
-    best.improve_by_exchanges(tariff)
+    best.save_by_exchanges(tariff)
     best.keep_better(seesawed(mine, goals, best.basket.order, limits.weight))
   }
 

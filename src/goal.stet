@@ -28,6 +28,9 @@ pub fn Goals.has_floors(self) -> Bool { @floors.any(floor => floor is not none) 
 pub fn Goals.is_empty(self) -> Bool { @target is none and not @has_floors() }
 pub fn Goals.without_target(self) -> Goals { Goals { floors: @floors } }
 
+// Which order a search looks for, among those that meet the goals.
+pub type Aim = cheapest | most_available
+
 // Whether the figure for each machine with a floor prints as at least that floor.
 pub spec fn keeps_floors(figures: Figures, floors: [Goal?]) -> Bool {
   every at, floor in floors {

@@ -1,8 +1,8 @@
 // Chooses the order, by filling it several times over, rationing it if supplies run out, and then
 // trying exchanges on the best.
-import ./basket { Basket, Surplus, least_gain }
+import ./basket { Basket, least_gain }
 import ./demand { TooManyFailures }
-import ./effort
+import ./exchange { Exchange, Turns }
 import ./goal { Goals }
 import ./mine { Mine }
 import ./order { Load, Order, Refusal, has_same_terms, minimums_fit, no_limits }
@@ -80,83 +80,35 @@ fn best_fill(start: Basket) -> Attempt {
   if rationed(start, best.basket) is some(better) { balanced(start, better) } else { best }
 }
 
-// Makes room for one more pack of a part, and spends what's left over. Returns none if it can't
-// fit.
-fn with_one_more(start: Basket, part: Size, tariff: Tariff, surplus: Surplus) -> Basket? {
+// Makes an exchange, and spends what it leaves over.
+fn refilled(start: Basket, exchange: Exchange, tariff: Tariff) -> Basket? {
   claim if result is some(changed) { has_same_terms(changed.order, start.order) }
 
-  var basket = copy start
-  if not basket.squeeze_in(part, surplus) { return none }
-  basket.fill(Stakes(basket.forecast, :whole_mine, :as_forecast), tariff)
+  var basket = try exchange.applied_to(start, tariff)
+  match exchange {
+    :one_more(_, _) => basket.fill(Stakes(basket.forecast, :whole_mine, :as_forecast), tariff)
+
+    // The pack mustn't just be bought back, and the others are valued as they were beside it.
+    :one_less(part) => {
+      basket.fill(Stakes(start.forecast, :whole_mine, :as_forecast), tariff, except: part)
+    }
+  }
+
   basket
 }
 
-// Spends one pack's money and weight on other parts. Returns none if a minimum or a floor can't do
-// without it.
-fn with_one_less(start: Basket, part: Size, tariff: Tariff) -> Basket? {
-  claim if result is some(changed) { has_same_terms(changed.order, start.order) }
-
-  if start.order.lines[part].optional_packs() == 0 { return none }
-
-  var basket = copy start
-  basket.remove(part, 1)
-  if not basket.meets_goals()
-      and not basket.fill_to_goals(
-        Stakes(start.forecast, :each_machine, :as_forecast),
-        tariff,
-        except: part,
-      ) {
-    return none
-  }
-
-  basket.fill(Stakes(start.forecast, :whole_mine, :as_forecast), tariff, except: part)
-  basket
-}
-
-// Each exchange looks at every part at every checkpoint, and this limits the total. A large mine
-// gets fewer exchanges, and needs fewer, since one pack is a small share of its order.
-const exchange_effort = 3_000_000
-
-// The parts to try exchanges on, the largest first, and round again until none of them helps.
-pub type Turns { largest_first: List<Size>, most: Int, taken: Int = 0, in_vain: Int = 0 }
-
-pub fn Turns.new(basket: Basket, tariff: Tariff, allowed: Int) -> Turns {
-  costs = basket.order.lines.map(line => tariff.cost(line.supply.pack))
-  Turns {
-    largest_first: List.filled_by(costs.size, part => Size(part)).sorted_by(part => -costs[part]),
-    most: allowed.ceil_div(max(effort.to_try_all(basket.forecast), 1)),
-  }
-}
-
-pub fn Turns.next(edit self) -> Size? {
-  if @in_vain >= @largest_first.size or @taken >= @most { return none }
-  part = @largest_first[@taken % @largest_first.size]
-  @taken += 1
-  @in_vain += 1
-  part
-}
-
-pub fn Turns.note_improvement(edit self) { @in_vain = 0 }
-
-// Filling by value can pass over a large pack that no longer fits, or keep one that later purchases
-// made needless. This tries a pack more and a pack less of each part.
-fn improve_by_exchanges(edit basket: Basket, tariff: Tariff) {
+// Keeps each exchange that gives more availability, and still meets the floors.
+fn spend_by_exchanges(edit basket: Basket, tariff: Tariff) {
   claim has_same_terms(basket.order, old basket.order)
 
-  var turns = Turns(basket, tariff, exchange_effort)
-  while turns.next() is some(part) {
-    exchanges = [
-      with_one_more(basket, part, tariff, :useful),
-      with_one_more(basket, part, tariff, :wasted),
-      with_one_less(basket, part, tariff),
-    ]
-
-    for exchange in take exchanges {
-      var other = exchange else continue
+  var turns = Turns(basket, :most_available, tariff)
+  while turns.next() is some(exchanges) {
+    var options = exchanges.filter_map(exchange => refilled(basket, exchange, tariff))
+    for edit other in options {
       if other.forecast.availability() > basket.forecast.availability() + least_gain
           and other.meets_goals() {
-        basket = other
-        turns.note_improvement()
+        swap(edit basket, edit other)
+        turns.note_progress()
       }
     }
   }
@@ -177,7 +129,7 @@ pub fn most_available(mine: Mine, essentials: Order) -> Order {
 
   var best = best_fill(Basket(mine, essentials))
   tariff = Tariff(essentials.room(), best.money_share)
-  improve_by_exchanges(edit best.basket, tariff)
+  spend_by_exchanges(edit best.basket, tariff)
   tidy(edit best.basket, tariff)
   best.basket.order
 }
@@ -230,7 +182,7 @@ pub fn choose_above_floors(mine: Mine, floors: Goals, least: Order, plain: Order
     if raised.forecast.availability() > best.forecast.availability() { best = raised }
   }
 
-  improve_by_exchanges(edit best, tariff)
+  spend_by_exchanges(edit best, tariff)
   if seesaw.best_order(mine, floors, :most_available, least.limits, best.order) is some(found)
       and least.with_packs_of(found) is some(order) {
     best = Basket(mine, order, floors)

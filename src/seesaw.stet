@@ -7,12 +7,10 @@
 import random { Rng }
 import ./basket { least_gain }
 import ./forecast_cache { ForecastCache }
-import ./goal { Figures, Goal, Goals }
+import ./goal { Aim, Figures, Goal, Goals }
 import ./mine { Mine }
 import ./order { Load, Order, no_limits }
 import ./tariff { Tariff }
-
-pub type Aim = cheapest | most_available
 
 // Its order may miss the goals, and be over the limits.
 data Trial { order: Order, figures: Figures }

@@ -6,8 +6,8 @@ import ./curve { keeps_goals }
 import ./demand { TooManyFailures }
 import ./goal { Goal, Goals }
 import ./input { InputError, Sheet }
-import ./mine { Mine }
-import ./order { Load, Order, Price, Refusal, Weight, minimums_fit }
+import ./mine { Mine, is_ordered_for }
+import ./order { Load, Price, Refusal, Weight, minimums_fit }
 import ./plan { OutOfReach }
 import ./report
 
@@ -55,14 +55,6 @@ fn stop(exit_code: u8, message: Str) -> u8 {
   io.report(exit_code, "spares: {system.unquoted_line(message)}")
 }
 
-// Whether an order is for the parts in the files, and the limits on the command line. It's then
-// within those limits and caps and meets those minimums, since every Order keeps its own.
-spec fn is_as_asked(order: Order, mine: Mine, options: Options) -> Bool {
-  order.limits == limits_of(options)
-    and order.lines.size == mine.parts.size
-    and every at, line in order.lines { line.supply == mine.parts[at].supply }
-}
-
 spec fn limits_of(options: Options) -> Load {
   Load { price: options.budget, weight: options.weight }
 }
@@ -78,7 +70,9 @@ fn main() -> u8 {
       any read_mine(folder) returned mine {
         folder == options.folder.path()
           and identical(reported_mine, mine)
-          and every point in reported_curve.points { is_as_asked(point.order, mine, options) }
+          and every point in reported_curve.points {
+            is_ordered_for(point.order, mine, limits_of(options))
+          }
           and reported_target == options.target
           and keeps_goals(reported_curve.points, goals_of(mine, options))
       }

@@ -1,6 +1,6 @@
 // What the planners have listed. Machines and parts are referred to by their position in a Mine.
 import ./goal { Goal }
-import ./order { Supply }
+import ./order { Load, Order, Supply }
 
 // Where a part is installed: in a machine, or in an assembly, which is a part that has subparts.
 pub data Fitting {
@@ -36,4 +36,12 @@ pub data Mine {
   parts: List<Part>,
   bottom_up: List<Size>,  // every part, with each subpart before the assemblies that contain it
   missing_columns: List<MissingColumn> = [],
+}
+
+// Whether an order is for this mine's parts, and these limits. It's then within those limits and
+// caps and meets those minimums, since every Order keeps its own.
+pub spec fn is_ordered_for(order: Order, mine: Mine, limits: Load) -> Bool {
+  order.limits == limits
+    and order.lines.size == mine.parts.size
+    and every at, line in order.lines { line.supply == mine.parts[at].supply }
 }

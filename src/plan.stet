@@ -4,7 +4,7 @@ import ./cheapest
 import ./curve { Curve, Point, keeps_goals }
 import ./demand { TooManyFailures }
 import ./goal { Figures, Goal, Goals, reaches }
-import ./mine { Mine }
+import ./mine { Mine, is_ordered_for }
 import ./order { Load, Order, Refusal, has_same_terms, minimums_fit }
 import ./search
 
@@ -128,14 +128,8 @@ pub fn make(mine: Mine, limits: Load, goals: Goals) -> Curve
   claim (fails Refusal { .. }) == not minimums_fit(mine.parts.map(part => part.supply), limits)
   claim if fails OutOfReach { .. } { not goals.is_empty() }
   claim if succeeds { keeps_goals(result.points, goals) }
-
-  // An Order keeps its own limits and minimums. This says that they're the ones that were given.
   claim if succeeds {
-    every point in result.points {
-      point.order.limits == limits
-        and point.order.lines.size == mine.parts.size
-        and every at, line in point.order.lines { line.supply == mine.parts[at].supply }
-    }
+    every point in result.points { is_ordered_for(point.order, mine, limits) }
   }
 
   plain = curve.up_to(mine, search.choose_order(mine, limits))

@@ -4,7 +4,7 @@ import ./basket { Basket, least_gain }
 import ./demand { TooManyFailures }
 import ./exchange { Exchange, Turns }
 import ./goal { Goals }
-import ./mine { Mine }
+import ./mine { Mine, is_ordered_for }
 import ./order { Load, Order, Refusal, has_same_terms, minimums_fit, no_limits }
 import ./rationing { Rationing, ration_tolerance, stopped_share }
 import ./seesaw
@@ -136,15 +136,7 @@ pub fn most_available(mine: Mine, essentials: Order) -> Order {
 
 pub fn choose_order(mine: Mine, limits: Load) -> Order fails Refusal | TooManyFailures {
   claim (fails Refusal { .. }) == not minimums_fit(mine.parts.map(part => part.supply), limits)
-
-  // An Order keeps its own limits and minimums. This says that they're the ones that were given.
-  claim if succeeds {
-    result.limits == limits and result.lines.size == mine.parts.size
-  }
-
-  claim if succeeds {
-    every at, line in result.lines { line.supply == mine.parts[at].supply }
-  }
+  claim if succeeds { is_ordered_for(result, mine, limits) }
 
   most_available(mine, Order.of_essentials(mine.parts.map(part => part.supply), limits))
 }

@@ -163,12 +163,11 @@ pub fn up_to(mine: Mine, order: Order) -> Curve fails TooManyFailures {
   between(mine, Goals {}, essentials_of(order), order)
 }
 
-// Tries budgets in even steps from `least`, which meets the floors, up to `order`, which meets all
-// the goals.
+// Tries budgets in even steps from `least`, the cheapest order found that meets the floors, up to
+// `order`, which meets all the goals. If that's cheaper still, it's the only point.
 pub fn between(mine: Mine, goals: Goals, least: Order, order: Order) -> Curve
     fails TooManyFailures {
   proved require has_same_terms(least, order)
-  require least.total.price <= order.total.price
   claim if succeeds { keeps_goals(result.points, goals) }
   claim if succeeds {
     every point in result.points { point.order.total.price <= order.total.price }
@@ -180,8 +179,9 @@ pub fn between(mine: Mine, goals: Goals, least: Order, order: Order) -> Curve
 
   var forecast = Forecast(mine, full_intervals, order.stock())
   var points: List<Point> = [Point { order, figures: forecast.figures() }]
+  start = if order.total.price < least.total.price { order } else { least }
   floors = goals.without_target()
-  var basket = Basket(mine, order, floors), bare = Basket(mine, least, floors)
+  var basket = Basket(mine, order, floors), bare = Basket(mine, start, floors)
   for step in reverse 0..steps {
     invariant has_same_parts(basket.order, order) and has_same_parts(bare.order, order)
     invariant every point in points { has_same_terms(point.order, order) }
@@ -192,9 +192,9 @@ pub fn between(mine: Mine, goals: Goals, least: Order, order: Order) -> Curve
       points[at].order.total.price < points[at - 1].order.total.price
     }
 
-    extra = (order.total.price - least.total.price).mul_div(step, steps, :down)
+    extra = (order.total.price - start.total.price).mul_div(step, steps, :down)
       else panic("a share is no more than the whole")
-    budget = least.total.price + extra
+    budget = start.total.price + extra
     if basket.order.total.price <= budget { continue }
     bare.set_limits(Load { ..order.limits, price: budget })
     basket = cut_back(basket, bare)

@@ -112,3 +112,9 @@ test "the curve ends at the first point that reaches the target" {
   curve = between(mine, Goals(mine, 97.67), order_of(mine, [0]), order_of(mine, [5]))
   expect packs_of(curve) == [[0], [1], [2]]
 }
+
+test "an order that's cheaper than the one to start from is the whole curve" {
+  mine = mine_of(["Truck,1,,50"], ["Belt,1,10,1,,,,"], ["Truck,Belt,1,1"], floors_header)
+  curve = between(mine, Goals(mine, none), order_of(mine, [3]), order_of(mine, [2]))
+  expect packs_of(curve) == [[2]]
+}

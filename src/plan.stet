@@ -13,6 +13,9 @@ pub data OutOfReach {
   needed: Load?,   // by the cheapest order found with both limits lifted
 }
 
+// No order was found that meets some goals within the limits. See OutOfReach.needed.
+data Unmet { needed: Load? }
+
 fn if_it_meets(goals: Goals, mine: Mine, proposed: Order?) -> Point? {
   claim if succeeds and result is some(point) {
     proposed == point.order and goals.are_met(point.figures)
@@ -34,12 +37,12 @@ fn cheapest_of(points: [Point]) -> Point? {
   points.filter(point => point.order.total.price == least).max_by(point => point.figures.mine)
 }
 
-// `known` are points within the limits of `essentials`. If none of them meets the goals, the last
-// is the order made without goals.
+// The cheapest order found that meets the goals within the limits of `essentials`. `known` are any
+// orders within those limits, and it's no dearer than one of them that meets the goals.
 fn cheapest_to_meet(goals: Goals, mine: Mine, essentials: Order, known: [Point]) -> Point {
   proved require every point in known { has_same_terms(point.order, essentials) }
   claim if succeeds { has_same_terms(result.order, essentials) }
-  claim if fails OutOfReach { .. } {
+  claim if fails Unmet { .. } {
     every point in known { not goals.are_met(point.figures) }
   }
 
@@ -50,7 +53,7 @@ fn cheapest_to_meet(goals: Goals, mine: Mine, essentials: Order, known: [Point])
   }
 
   // The amounts that are asked for are more than were given.
-  claim if fails OutOfReach { needed: some(load), .. } { not load.is_within(essentials.limits) }
+  claim if fails Unmet { needed: some(load) } { not load.is_within(essentials.limits) }
 
   var options = known.filter(point => goals.are_met(point.figures))
   lifted = if_it_meets(goals, mine, cheapest.without_limits(mine, goals, essentials))
@@ -63,14 +66,14 @@ fn cheapest_to_meet(goals: Goals, mine: Mine, essentials: Order, known: [Point])
     options.push(Point { ..point, order })
   }
 
-  cheapest_of(options)
-    else fail OutOfReach { plain: known[known.size - 1].figures, needed: lifted?.order.total }
+  cheapest_of(options) else fail Unmet { needed: lifted?.order.total }
 }
 
 spec fn is_on_terms(curve: Curve, order: Order) -> Bool {
   every point in curve.points { has_same_terms(point.order, order) }
 }
 
+// The most available order that meets the floors, and its curve. `plain` is the plan without goals.
 fn above_floors(mine: Mine, floors: Goals, plain: Curve) -> Curve {
   proved require is_on_terms(plain, plain.order())
   claim if succeeds {
@@ -83,11 +86,10 @@ fn above_floors(mine: Mine, floors: Goals, plain: Curve) -> Curve {
   }
 
   proposed = search.choose_above_floors(mine, floors, least, plain.order())
-  best = if_it_meets(floors, mine, proposed) else return curve.between(mine, floors, least, least)
-  start = if best.order.total.price < least.total.price { best.order } else { least }
-  curve.between(mine, floors, start, best.order)
+  curve.between(mine, floors, least, if_it_meets(floors, mine, proposed)?.order else least)
 }
 
+// The cheapest order that meets the target and any floors, and its curve.
 fn to_target(mine: Mine, goals: Goals, plain: Curve) -> Curve {
   proved require is_on_terms(plain, plain.order())
   claim if succeeds {
@@ -97,7 +99,7 @@ fn to_target(mine: Mine, goals: Goals, plain: Curve) -> Curve {
   claim if goals.has_floors() and above_floors(mine, goals.without_target(), plain) succeeds {
     alone = above_floors(mine, goals.without_target(), plain).last()
     if goals.are_met(alone.figures) {
-      not fails OutOfReach { .. }
+      not fails Unmet { .. }
         and if succeeds { result.order().total.price <= alone.order.total.price }
     }
   }
@@ -116,11 +118,10 @@ fn to_target(mine: Mine, goals: Goals, plain: Curve) -> Curve {
 
   // The plan for the floors alone is made first, so that a target never does worse than that.
   floors = goals.without_target()
-  floored = above_floors(mine, floors, plain).points catch OutOfReach(_) { List<Point>() }
+  floored = above_floors(mine, floors, plain).points catch Unmet(_) { List<Point>() }
   best = cheapest_to_meet(goals, mine, essentials, floored + plain.points)
   least = floored.first() else cheapest_to_meet(floors, mine, essentials, [best])
-  start = if best.order.total.price < least.order.total.price { best.order } else { least.order }
-  curve.between(mine, goals, start, best.order)
+  curve.between(mine, goals, least.order, best.order)
 }
 
 pub fn make(mine: Mine, limits: Load, goals: Goals) -> Curve
@@ -134,10 +135,15 @@ pub fn make(mine: Mine, limits: Load, goals: Goals) -> Curve
 
   plain = curve.up_to(mine, search.choose_order(mine, limits))
   if goals.is_empty() { return plain }
-  if goals.target is none {
-    above_floors(mine, goals, plain)
-  } else {
-    to_target(mine, goals, plain)
+
+  {
+    if goals.target is none {
+      above_floors(mine, goals, plain)
+    } else {
+      to_target(mine, goals, plain)
+    }
+  } catch Unmet(unmet) {
+    fail OutOfReach { plain: plain.last().figures, needed: unmet.needed }
   }
 }
 

@@ -199,6 +199,7 @@ pub fn between(mine: Mine, goals: Goals, least: Order, order: Order) -> Curve
     bare.set_limits(Load { ..order.limits, price: budget })
     basket = cut_back(basket, bare)
     cheaper = order.with_packs_of(basket.order) else panic("a lower budget is within the limits")
+    prove cheaper.total == basket.order.total and cheaper.total.price <= budget
     forecast.restock(cheaper.stock())
     points.push(Point { order: cheaper, figures: forecast.figures() })
   }

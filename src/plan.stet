@@ -3,7 +3,7 @@
 import ./cheapest
 import ./curve { Curve, Point, keeps_goals }
 import ./demand { TooManyFailures }
-import ./goal { Figures, Goal, Goals, reaches }
+import ./goal { Figures, Goal, Goals, keeps_floors, reaches }
 import ./mine { Mine, is_ordered_for }
 import ./order { Load, Order, Refusal, has_same_terms, minimums_fit }
 import ./search
@@ -164,5 +164,20 @@ pub proof fn target_is_no_worse_than_floors_alone(
   claim not make(mine, limits, both) fails OutOfReach { .. }
   claim if make(mine, limits, both) succeeds {
     make(mine, limits, both).order().total.price <= alone.order.total.price
+  }
+
+  // Both runs make the same plan without goals, and the same one for the floors.
+  spec plain = curve.up_to(mine, search.choose_order(mine, limits))
+  prove both.without_target() == floors
+  prove identical(above_floors(mine, floors, plain).last(), alone)
+  prove keeps_floors(alone.figures, both.floors) and reaches(alone.figures, both.target)
+  prove not to_target(mine, both, plain) fails Unmet { .. }
+  prove if make(mine, limits, both) succeeds {
+    to_target(mine, both, plain) succeeds
+      and identical(make(mine, limits, both), to_target(mine, both, plain))
+  }
+
+  prove if to_target(mine, both, plain) succeeds {
+    to_target(mine, both, plain).order().total.price <= alone.order.total.price
   }
 }

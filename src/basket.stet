@@ -42,6 +42,10 @@ spec fn is_counted(basket: Basket, part: Int) -> Bool {
 
 // Only `remove` ever takes away a pack that one of the goals needs.
 pub fn Basket.new(mine: Mine, take order: Order, goals: Goals = Goals {}) -> Basket {
+  claim if succeeds {
+    every part in 0..result.order.lines.size { is_counted(result, part) }
+  }
+
   Basket.with_intervals(mine, order, goals, effort.intervals_for(mine))
 }
 

@@ -117,6 +117,7 @@ fn eligible(candidates: [Point], goals: Goals) -> List<Point> {
 fn cut_back(above: Basket, least: Basket) -> Basket {
   proved require has_same_parts(above.order, least.order)
   claim has_same_terms(result.order, least.order)
+  claim result.order.total.price <= least.order.limits.price
 
   var options = List<Basket>()
   for surplus in Surplus.all {
@@ -198,8 +199,9 @@ pub fn between(mine: Mine, goals: Goals, least: Order, order: Order) -> Curve
     if basket.order.total.price <= budget { continue }
     bare.set_limits(Load { ..order.limits, price: budget })
     basket = cut_back(basket, bare)
+    prove basket.order.total.price <= budget
     cheaper = order.with_packs_of(basket.order) else panic("a lower budget is within the limits")
-    prove cheaper.total == basket.order.total and cheaper.total.price <= budget
+    prove cheaper.total == basket.order.total
     forecast.restock(cheaper.stock())
     points.push(Point { order: cheaper, figures: forecast.figures() })
   }

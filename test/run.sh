@@ -25,7 +25,7 @@ code=0
 "$PROGRAM" "$example" --budget 400000 --weight 20000 > /dev/full 2> err || code=$?
 test "$code" = 3
 
-# A target buys less than the budget would.
+# A target buys less than the budget would. README.md quotes both figures.
 "$PROGRAM" "$example" --budget 250000 --weight 12000 --target 95 > out
 grep -q '^Availability  95\.00%' out
 grep -q '^Cost  *179,500\.00 ' out

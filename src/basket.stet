@@ -24,7 +24,7 @@ const widest_stride_fraction = 0.5
 pub type Basket {
   pub readonly order: Order,
   pub readonly forecast: Forecast,
-  // if there are goals. It only catches up with the stock when it's read.
+  // This is none without goals. It only catches up with the stock when it's read.
   tracker: GoalTracker?,
 }
   claim @forecast.stock.size == @order.lines.size

@@ -98,6 +98,7 @@ fn Bars.of_goals(goals: Goals) -> Bars {
   var items: List<Bar> = [
     Bar { measure: :mine_downtime, height: most_downtime(goals.target), importance: 1 },
   ]
+
   for machine, floor in goals.floors {
     importance = if floor is none { 0.0 } else { floor_importance }
     items.push(Bar {
@@ -114,8 +115,8 @@ type Seesaw {
   aim: Aim,
   goals: Goals,
   limits: Load,
-  // The limits and the goals. The bar for the price, or for the mine's downtime if that's the aim,
-  // is kept just below the best order so far.
+  // The limits and the goals. The bar that the aim is about, the price or the mine's downtime, is
+  // kept just below the best order so far.
   load_bars: Bars,
   downtime_bars: Bars,
   cache: ForecastCache,
